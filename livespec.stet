@@ -4,6 +4,104 @@
 
 pub module
 
-part src/model
+part src/model, src/reports
 
+import ./src/choices
 import ./src/machine { Edge, Label, Machine }
+import ./src/tracker { Tracker }
+
+// Judges what a component does. Record each event in the order that the component saw it.
+// A call that fails changes nothing.
+pub type Tester<State: Key + Copy + Owned, Input: Key + Copy + Owned, Output: Key + Copy + Owned> {
+  model: Model<State, Input, Output>,
+  tracker: Tracker,
+}
+
+// The component has to be in the model's starting state.
+pub fn Tester.new(take model: Model<State, Input, Output>) -> Tester<State, Input, Output> {
+  tracker = Tracker.new(model.machine())
+  Tester { model, tracker }
+}
+
+// Records that the component was sent an input, which has to be one of `permitted_inputs()`.
+pub fn Tester.record_input(edit self, input: Input) fails ForbiddenInput<Input> {
+  if @model.inputs.position(input) is some(number)
+      and choices.permitted_inputs(@tracker).has(number) {
+    if not @tracker.record(:input(number)) { panic("a possible state takes a permitted input") }
+  } else {
+    fail ForbiddenInput { input, permitted: @permitted_inputs() }
+  }
+}
+
+// Records that the component gave an output.
+pub fn Tester.record_output(edit self, output: Output) fails Violation<State, Input, Output> {
+  number = @model.outputs.position(output) else fail @violation(:output(output))
+  if not @tracker.record(:output(number)) { fail @violation(:output(output)) }
+}
+
+// Records that the component said nothing for longer than any response may take.
+pub fn Tester.record_silence(edit self) fails Violation<State, Input, Output> {
+  if not @tracker.record(:silence) { fail @violation(:silence) }
+}
+
+// Records that the component was put back in its starting state. What's been covered stays covered.
+pub fn Tester.record_restart(edit self) {
+  if not @tracker.record(:restart) { panic("every state has a restart") }
+}
+
+// The states that are consistent with the whole history, in the order that the model met them.
+pub fn Tester.possible_states(self) -> List<State> {
+  @tracker.candidates.keys().sorted().map(state => @model.states.key_at(state))
+}
+
+// The inputs that every possible state takes, at once or after hidden moves.
+pub fn Tester.permitted_inputs(self) -> List<Input> {
+  choices.permitted_inputs(@tracker).keys().sorted().map(input => @model.inputs.key_at(input))
+}
+
+// The responses that would be accepted now. There's always at least one.
+pub fn Tester.allowed_responses(self) -> List<Response<Output>> {
+  choices.allowed_responses(@tracker).map(label => match label {
+    :output(output) => Response<Output>.output(@model.outputs.key_at(output))
+    :silence => :silence
+    :input(_) | :hidden | :restart => panic("a response is an output or a silence")
+  })
+}
+
+// What has happened since the last restart.
+pub fn Tester.history(self) -> List<Event<Input, Output>> {
+  labels = @tracker.history
+  start = labels.find_last_where(label => label is :restart).map(at => at + 1) else 0
+  labels[start..].map(label => match label {
+    :input(input) => Event<Input, Output>.input(@model.inputs.key_at(input))
+    :output(output) => :output(@model.outputs.key_at(output))
+    :silence => :silence
+    :hidden | :restart => panic("nobody sees a hidden move, and the last restart is behind us")
+  })
+}
+
+// How much of the model has been tested so far.
+pub fn Tester.summary(self) -> Summary<State, Input, Output> {
+  usage = @tracker.usage()
+  var summary = Summary<State, Input, Output> { definite: [], possible: [], untested: [] }
+  for id, transition in @model.transitions() {
+    if usage.always.has(id) {
+      summary.definite.push(transition)
+    } else if usage.sometimes.has(id) {
+      summary.possible.push(transition)
+    } else {
+      summary.untested.push(transition)
+    }
+  }
+
+  summary
+}
+
+fn Tester.violation(self, observed: Response<Output>) -> Violation<State, Input, Output> {
+  Violation {
+    observed,
+    allowed: @allowed_responses(),
+    states: @possible_states(),
+    history: @history(),
+  }
+}
