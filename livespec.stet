@@ -7,27 +7,47 @@ pub module
 part src/model, src/reports
 
 import ./src/choices
+import ./src/guide { Guide }
 import ./src/machine { Edge, Label, Machine }
 import ./src/tracker { Tracker }
 
-// Judges what a component does. Record each event in the order that the component saw it.
-// A call that fails changes nothing.
+// What to do next. After :stop, nothing more can happen until the component is restarted.
+pub type Step<Input> = send(Input) | listen | stop
+
+// Judges what a component does, and chooses its inputs. Record each event in the order that the
+// component saw it. A call that fails changes nothing.
 pub type Tester<State: Key + Copy + Owned, Input: Key + Copy + Owned, Output: Key + Copy + Owned> {
   model: Model<State, Input, Output>,
   tracker: Tracker,
+  guide: Guide,
 }
 
-// The component has to be in the model's starting state.
-pub fn Tester.new(take model: Model<State, Input, Output>) -> Tester<State, Input, Output> {
+// The component has to be in the model's starting state. The same seed and the same events give the
+// same choices.
+pub fn Tester.new(
+  take model: Model<State, Input, Output>,
+  seed: Int = 0,
+) -> Tester<State, Input, Output> {
   tracker = Tracker.new(model.machine())
-  Tester { model, tracker }
+  guide = Guide.new(tracker.machine, seed)
+  Tester { model, tracker, guide }
+}
+
+// Suggests a step toward a transition that isn't definitely covered, or a random one if none can be
+// reached. It's only advice: record whatever really happens.
+pub fn Tester.next_step(edit self) -> Step<Input> {
+  match @guide.advise(@tracker) {
+    :send(input) => :send(@model.inputs.key_at(input))
+    :listen => :listen
+    :stop => :stop
+  }
 }
 
 // Records that the component was sent an input, which has to be one of `permitted_inputs()`.
 pub fn Tester.record_input(edit self, input: Input) fails ForbiddenInput<Input> {
   if @model.inputs.position(input) is some(number)
       and choices.permitted_inputs(@tracker).has(number) {
-    if not @tracker.record(:input(number)) { panic("a possible state takes a permitted input") }
+    if not @record(:input(number)) { panic("a possible state takes a permitted input") }
   } else {
     fail ForbiddenInput { input, permitted: @permitted_inputs() }
   }
@@ -36,17 +56,17 @@ pub fn Tester.record_input(edit self, input: Input) fails ForbiddenInput<Input> 
 // Records that the component gave an output.
 pub fn Tester.record_output(edit self, output: Output) fails Violation<State, Input, Output> {
   number = @model.outputs.position(output) else fail @violation(:output(output))
-  if not @tracker.record(:output(number)) { fail @violation(:output(output)) }
+  if not @record(:output(number)) { fail @violation(:output(output)) }
 }
 
 // Records that the component said nothing for longer than any response may take.
 pub fn Tester.record_silence(edit self) fails Violation<State, Input, Output> {
-  if not @tracker.record(:silence) { fail @violation(:silence) }
+  if not @record(:silence) { fail @violation(:silence) }
 }
 
 // Records that the component was put back in its starting state. What's been covered stays covered.
 pub fn Tester.record_restart(edit self) {
-  if not @tracker.record(:restart) { panic("every state has a restart") }
+  if not @record(:restart) { panic("every state has a restart") }
 }
 
 // The states that are consistent with the whole history, in the order that the model met them.
@@ -95,6 +115,12 @@ pub fn Tester.summary(self) -> Summary<State, Input, Output> {
   }
 
   summary
+}
+
+fn Tester.record(edit self, label: Label) -> Bool {
+  if not @tracker.record(label) { return false }
+  @guide.follow(@tracker, label)
+  true
 }
 
 fn Tester.violation(self, observed: Response<Output>) -> Violation<State, Input, Output> {

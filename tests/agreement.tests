@@ -21,6 +21,13 @@ test "the tester agrees with a search through every explanation" (seed: u64) {
     model = random_model(edit rng)
     var tester = Tester.new(model.built()), earlier = List<History>(), history = History()
     for _ in 0..25 {
+      // The advice has to be sound, however often it's ignored.
+      match tester.next_step() {
+        :send(input) => expect model.states(history).all(state => model.takes(state, input))
+        :listen => {}
+        :stop => expect tester.permitted_inputs() == [] and tester.allowed_responses() == [:silence]
+      }
+
       if rng.below(12) == 0 {
         tester.record_restart()
         earlier.push(replace(edit history, []))
