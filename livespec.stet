@@ -1,13 +1,14 @@
 // Tests a running component against a model that permits several responses.
 //
-// Describe the component in a Model, and tell a Tester what the component does.
+// Describe the component in a Model, and tell a Tester what the component does, or let
+// `Tester.run` drive it.
 
 pub module
 
-part src/model, src/reports
+part src/model, src/reports, src/running
 
 import ./src/choices
-import ./src/guide { Guide }
+import ./src/guide { Advice, Guide }
 import ./src/machine { Edge, Label, Machine }
 import ./src/tracker { Tracker }
 
@@ -47,7 +48,7 @@ pub fn Tester.next_step(edit self) -> Step<Input> {
 pub fn Tester.record_input(edit self, input: Input) fails ForbiddenInput<Input> {
   if @model.inputs.position(input) is some(number)
       and choices.permitted_inputs(@tracker).has(number) {
-    if not @record(:input(number)) { panic("a possible state takes a permitted input") }
+    @record_permitted_input(number)
   } else {
     fail ForbiddenInput { input, permitted: @permitted_inputs() }
   }
@@ -115,6 +116,10 @@ pub fn Tester.summary(self) -> Summary<State, Input, Output> {
   }
 
   summary
+}
+
+fn Tester.record_permitted_input(edit self, number: Size) {
+  if not @record(:input(number)) { panic("a possible state takes a permitted input") }
 }
 
 fn Tester.record(edit self, label: Label) -> Bool {

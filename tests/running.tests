@@ -1,0 +1,128 @@
+import livespec { Component, Model, Tester, Violation }
+import random
+import ./plain { Move, PlainModel, random_model }
+
+// Does as a model says, makes its choices at random, and remembers what it really did.
+type Actor { model: PlainModel, rng: random.Rng, state: Int = 0, taken: Set<Move> = Set() }
+
+fn Actor.take_one(edit self, is_open: fn(Move) -> Bool) -> Move? {
+  move = try @rng.choice(@model.moves.filter(move => move.from == @state and is_open(move)))
+  @taken.add(move)
+  @state = move.to
+  move
+}
+
+Actor is Component<Int, Int> {
+  fn send(edit self, input: Int) {
+    loop {
+      move = @take_one(move => move.action == :input(input) or move.action is :hidden) else {
+        panic("state {@state} wasn't ready for {input}")
+      }
+
+      if move.action is not :hidden { return }
+    }
+  }
+
+  fn receive(edit self, patience: Duration) -> Int? {
+    loop {
+      may_be_silent = patience == 0s or not @model.owes(@state)
+      if may_be_silent and @rng.below(2) == 0 { return none }
+      move = try @take_one(move => move.action is not :input(_))
+      if move.action is :output(output) { return output }
+    }
+  }
+}
+
+test "a correct component passes, and its coverage brackets what it really did" (seed: u64) {
+  var rng = random.new(seed)
+  for _ in 0..5 {
+    model = random_model(edit rng)
+    var tester = Tester.new(model.built(), rng.below(1000))
+    var actor = Actor { model, rng: random.new(rng.next()) }
+    for _ in 0..3 {
+      summary = tester.run(edit actor, 30, 1s)
+      expect summary.definite.all(move => actor.taken.has(move))
+      expect not summary.untested.any(move => actor.taken.has(move))
+      expect tester.possible_states().has(actor.state)
+      actor.state = 0
+      tester.record_restart()
+    }
+  }
+}
+
+type Fault = no_fault | hangs | miscounts | stutters | disconnects
+data Disconnected {}
+
+// Counts its inputs of 1 up to 20, and starts over. An input of 0 asks for the count, and clears
+// it. Each fault only shows at 20.
+type Counter { fault: Fault, count: Int = 0, replies: Deque<Int> = Deque() }
+
+Counter is Component<Int, Int> {
+  fn send(edit self, input: Int) fails Disconnected {
+    if input == 1 {
+      @count = (@count + 1) % 21
+      return
+    }
+
+    count = replace(edit @count, 0)
+    match if count == 20 { @fault } else { :no_fault } {
+      :no_fault => @replies.push_back(count)
+      :hangs => {}
+      :miscounts => @replies.push_back(count + 1)
+      :stutters => for _ in 0..2 { @replies.push_back(count) }
+      :disconnects => fail Disconnected {}
+    }
+  }
+
+  fn receive(edit self, _patience: Duration) -> Int? { @replies.pop_front() }
+}
+
+type CounterState = counting(Int) | reporting(Int)
+
+fn counter_tester() -> Tester<CounterState, Int, Int> {
+  Tester.new(Model<CounterState, Int, Int>.explore(:counting(0), (edit model, state) => {
+    match state {
+      :counting(count) => {
+        model.input(state, 1, :counting((count + 1) % 21))
+        model.input(state, 0, :reporting(count))
+      }
+      :reporting(count) => model.output(state, count, :counting(0))
+    }
+  }))
+}
+
+test "each kind of fault is found, however deep it lies" {
+  var tester = counter_tester(), counter = Counter { fault: each(Fault.all) }
+  match counter.fault {
+    :no_fault => expect tester.run(edit counter, 400, 1s).definite.size == 63
+    :hangs => expect tester.run(edit counter, 400, 1s) fails Violation {
+      observed: :silence,
+      allowed: [:output(20)],
+      ..,
+    }
+    :miscounts => expect tester.run(edit counter, 400, 1s) fails Violation {
+      observed: :output(21),
+      allowed: [:output(20)],
+      ..,
+    }
+    :stutters => expect tester.run(edit counter, 400, 1s) fails Violation {
+      observed: :output(20),
+      allowed: [:silence],
+      ..,
+    }
+    :disconnects => expect tester.run(edit counter, 400, 1s) fails Disconnected {}
+  }
+}
+
+test "a run never ends on an input" {
+  var tester = counter_tester(), counter = Counter { fault: :no_fault }
+  steps = each(0..8)
+  _ = tester.run(edit counter, steps, 1s)
+  expect tester.history().size == steps and tester.history().last() is not some(:input(_))
+}
+
+test "a run ends early when nothing more can happen" {
+  var tester = Tester.new(Model<Int, Int, Int>.new(0)), counter = Counter { fault: :no_fault }
+  _ = tester.run(edit counter, 100, 1s)
+  expect tester.history() == [:silence]
+}
