@@ -25,12 +25,16 @@ pub type Tester<State: Key + Copy + Owned, Input: Key + Copy + Owned, Output: Ke
 
 // The component has to be in the model's starting state. The same seed and the same events give the
 // same choices.
+//
+// If a response can cross an input on the way, and the model doesn't allow for that, turn off
+// interrupts. The tester then holds its inputs back while a response may be owed.
 pub fn Tester.new(
   take model: Model<State, Input, Output>,
   seed: Int = 0,
+  interrupts: Bool = true,
 ) -> Tester<State, Input, Output> {
   tracker = Tracker.new(model.machine())
-  guide = Guide.new(tracker.machine, seed)
+  guide = Guide.new(tracker.machine, seed, interrupts)
   Tester { model, tracker, guide }
 }
 

@@ -20,6 +20,14 @@ pub fn allowed_responses(tracker: Tracker) -> List<Label> {
   labels
 }
 
+// Whether any possible state owes a response.
+pub fn may_owe_response(tracker: Tracker) -> Bool {
+  machine = tracker.machine
+  tracker.candidates.any(
+    (state, _) => not machine.outgoing[state].any(id => machine.edges[id].label is :silence)
+  )
+}
+
 // The inputs that every possible state takes, at once or after hidden moves.
 pub fn permitted_inputs(tracker: Tracker) -> Set<Size> {
   // Each state leads to a resting group, and a group's states lead only to each other. So every

@@ -22,6 +22,8 @@ type Route { edges: List<Size>, done: Size = 0, has_waited: Bool = false }
 data Setbacks { on_the_way: Size = 0, as_target: Size = 0 }
 
 pub type Guide {
+  // Whether an input may be sent while a response may be owed.
+  interrupts: Bool,
   rng: random.Rng,
   search: graph.Search,
   setbacks: List<Setbacks>,
@@ -32,8 +34,9 @@ pub type Guide {
   is_exhausted: Bool = false,
 }
 
-pub fn Guide.new(machine: Machine, seed: Int) -> Guide {
+pub fn Guide.new(machine: Machine, seed: Int, interrupts: Bool) -> Guide {
   Guide {
+    interrupts,
     rng: random.new(seed),
     search: graph.Search.new(machine.outgoing.size + 1),
     setbacks: List.filled(machine.edges.size, Setbacks {}),
@@ -41,6 +44,9 @@ pub fn Guide.new(machine: Machine, seed: Int) -> Guide {
 }
 
 pub fn Guide.advise(edit self, tracker: Tracker) -> Advice {
+  was_silent = tracker.history.last() == :silence
+  if not @interrupts and not was_silent and choices.may_owe_response(tracker) { return :listen }
+
   inputs = choices.permitted_inputs(tracker)
   may_speak = choices.allowed_responses(tracker).any(label => label is :output(_))
   if @route is none and @detour == 0 and not @is_exhausted {
@@ -65,7 +71,7 @@ pub fn Guide.advise(edit self, tracker: Tracker) -> Advice {
 
   if may_speak and @rng.below(2) == 0 { return :listen }
   if @rng.choice(inputs.keys()) is some(input) { return :send(input) }
-  if may_speak or tracker.history.last() != :silence { :listen } else { :stop }
+  if may_speak or not was_silent { :listen } else { :stop }
 }
 
 // Takes note of an event that the tracker has just recorded, whether or not it was advised.

@@ -37,7 +37,7 @@ test "a correct component passes, and its coverage brackets what it really did" 
   var rng = random.new(seed)
   for _ in 0..5 {
     model = random_model(edit rng)
-    var tester = Tester.new(model.built(), rng.below(1000))
+    var tester = Tester.new(model.built(), rng.below(1000), interrupts: rng.chance(0.5))
     var actor = Actor { model, rng: random.new(rng.next()) }
     for _ in 0..3 {
       summary = tester.run(edit actor, 30, 1s)
@@ -125,4 +125,31 @@ test "a run ends early when nothing more can happen" {
   var tester = Tester.new(Model<Int, Int, Int>.new(0)), counter = Counter { fault: :no_fault }
   _ = tester.run(edit counter, 100, 1s)
   expect tester.history() == [:silence]
+}
+
+// Finishes a job at once, but its answer takes a while to arrive, so a cancel is always too late.
+type DistantWorker { is_answer_on_its_way: Bool = false }
+
+DistantWorker is Component<Text, Text> {
+  fn send(edit self, input: Text) {
+    if input == "start" { @is_answer_on_its_way = true }
+  }
+
+  fn receive(edit self, patience: Duration) -> Text? {
+    if patience > 0s and replace(edit @is_answer_on_its_way, false) { "done" } else { none }
+  }
+}
+
+test "without interrupts, no input crosses a response that's owed" {
+  var model = Model<Text, Text, Text>.new("idle")
+  model.input("idle", "start", "working")
+  model.input("working", "cancel", "canceled")
+  model.output("working", "done", "idle")
+  model.output("canceled", "stopped", "idle")
+
+  var hasty = Tester.new(model), worker = DistantWorker {}
+  expect hasty.run(edit worker, 50, 1s) fails Violation { observed: :output("done"), .. }
+
+  var patient = Tester.new(model, interrupts: false)
+  expect patient.run(edit worker, 50, 1s).untested.map(t => t.to) == ["canceled", "idle"]
 }
