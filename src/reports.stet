@@ -29,3 +29,65 @@ pub data Summary<State, Input, Output> {
   // No explanation uses these.
   untested: List<Transition<State, Input, Output>>,
 }
+
+Response<Output: Shown> is Shown {
+  fn text(self) -> Text {
+    match self {
+      :output(output) => "output {output}"
+      :silence => "silence"
+    }
+  }
+}
+
+Event<Input: Shown, Output: Shown> is Shown {
+  fn text(self) -> Text {
+    match self {
+      :input(input) => "input {input}"
+      :output(output) => "output {output}"
+      :silence => "silence"
+    }
+  }
+}
+
+Transition<State: Shown, Input: Shown, Output: Shown> is Shown {
+  fn text(self) -> Text {
+    action = match @action {
+      :input(input) => "input {input}"
+      :output(output) => "output {output}"
+      :hidden => "hidden"
+    }
+
+    "{@from} -- {action} --> {@to}"
+  }
+}
+
+Violation<State: Shown, Input: Shown, Output: Shown> is Shown {
+  fn text(self) -> Text {
+    """
+      unexpected {@observed}
+        allowed: {listed(@allowed)}
+        possible states: {listed(@states)}
+        history: {listed(@history)}
+      """
+  }
+}
+
+ForbiddenInput<Input: Shown> is Shown {
+  fn text(self) -> Text {
+    "not every possible state takes input {@input} (permitted: {listed(@permitted)})"
+  }
+}
+
+// The totals, and a line for each transition that isn't definitely covered.
+Summary<State: Shown, Input: Shown, Output: Shown> is Shown {
+  fn text(self) -> Text {
+    var text = "{@definite.size} definite, {@possible.size} possible, {@untested.size} untested"
+    for transition in @possible { text.add("\n  possible: {transition}") }
+    for transition in @untested { text.add("\n  untested: {transition}") }
+    text
+  }
+}
+
+fn listed<T: Shown>(items: [T]) -> Text {
+  if items.is_empty() { "none" } else { items.map(item => "{item}").join(", ") }
+}

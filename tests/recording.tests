@@ -79,3 +79,25 @@ test "a restart forgets the history, and keeps the coverage" {
   expect tester.history().is_empty() and tester.possible_states() == ["idle"]
   expect tester.summary() == before
 }
+
+test "the reports can be printed" {
+  var tester = tea_machine(), reports = List<Text>()
+  tester.record_input("coin")
+  tester.record_output("soup") catch violation { reports.push("{violation}") }
+  tester.record_input("kick") catch refusal { reports.push("{refusal}") }
+  reports.push("{tester.summary()}")
+  expect reports.join("\n") == """
+    unexpected output soup
+      allowed: output tea, silence
+      possible states: paid, brewing, jammed
+      history: input coin
+    not every possible state takes input kick (permitted: none)
+    1 definite, 2 possible, 4 untested
+      possible: paid -- hidden --> brewing
+      possible: paid -- hidden --> jammed
+      untested: idle -- input kick --> idle
+      untested: brewing -- output tea --> idle
+      untested: jammed -- input kick --> refunding
+      untested: refunding -- output refund --> idle
+    """
+}
