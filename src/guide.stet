@@ -15,8 +15,8 @@ const step_cost = 8
 
 pub type Advice = send(Size) | listen | stop
 
-// Its last edge is its target. The edges before `done` have gone as planned.
-type Route { edges: List<Size>, done: Size = 0, has_waited: Bool = false }
+// The edges before `done` have gone as planned.
+type Route { edges: List<Size>, target: Size, done: Size = 0, has_waited: Bool = false }
 
 // How many routes that came to nothing went through an edge, and how many were aimed at it.
 data Setbacks { on_the_way: Size = 0, as_target: Size = 0 }
@@ -30,6 +30,7 @@ pub type Guide {
   route: Route? = none,
   // How many random steps to take before the next route.
   detour: Size = 0,
+  last_detour: Size = 0,
   // No target can be reached, which only a restart can change.
   is_exhausted: Bool = false,
 }
@@ -78,7 +79,9 @@ pub fn Guide.advise(edit self, tracker: Tracker) -> Advice {
 pub fn Guide.follow(edit self, tracker: Tracker, label: Label) {
   if label is :restart {
     @route = none
-    @detour = 0
+
+    // Otherwise a run would always begin as planned, and some first steps would never be tried.
+    @detour = if @rng.below(2) == 0 { @last_detour } else { 0 }
     @is_exhausted = false
     return
   }
@@ -98,7 +101,7 @@ pub fn Guide.follow(edit self, tracker: Tracker, label: Label) {
     return  // Something else came first, but the input can still be sent.
   }
 
-  if is_target(tracker.machine, tracker.usage(), route.target()) {
+  if is_target(tracker.machine, tracker.usage(), route.target) {
     @give_up(tracker.machine)
   } else {
     @route = none
@@ -119,11 +122,16 @@ fn Guide.plan(edit self, tracker: Tracker) -> Route? {
   machine = tracker.machine
   usage = tracker.usage()
   goal = machine.outgoing.size
+
+  // allow(slow-guard): the check reads each start once, as the search does anyway.
   @search.start(tracker.candidates.map((state, _) => graph.Step { to: state, cost: 0 }))
   while @search.next() is some((state, _)) {
     if state == goal {
       path = @search.paths.path(goal) else panic("the search has reached the goal")
-      return Route { edges: path.edges.map(id => Size(id)) }
+      var edges = path.edges.map(id => Size(id))
+      target = edges[edges.size - 1]
+      if @rng.choice(telltales(machine, target)) is some(id) { edges.push(id) }
+      return Route { edges, target }
     }
 
     for id in machine.outgoing[state] {
@@ -143,6 +151,15 @@ fn Guide.plan(edit self, tracker: Tracker) -> Route? {
   none
 }
 
+// A hidden move only shows by what follows it. These are the edges that can come after this one,
+// with labels that couldn't have come before. An edge that can be seen needs none.
+fn telltales(machine: Machine, id: Size) -> List<Size> {
+  edge = machine.edges[id]
+  if edge.label is not :hidden { return [] }
+  labels_before = Set.of(machine.outgoing[edge.from].map(other => machine.edges[other].label))
+  machine.outgoing[edge.to].filter(next => not labels_before.has(machine.edges[next].label))
+}
+
 // Costs only rank routes, so all that are too large for the search can count as the same.
 fn search_step(to: Size, cost: Int, id: Size) -> graph.Step {
   graph.Step { to, cost: u32(min(cost, u32.max_value())), edge: u32(id) }
@@ -154,11 +171,10 @@ fn Guide.give_up(edit self, machine: Machine) {
   route = @route.take() else panic("only a route is given up")
   tried = route.next_visible(machine).map(at => at + 1) else route.edges.size
   for id in route.edges[..tried] { @setbacks[id].on_the_way += 1 }
-  @setbacks[route.target()].as_target += 1
-  @detour = @rng.below(@setbacks[route.target()].as_target)
+  @setbacks[route.target].as_target += 1
+  @detour = @rng.below(@setbacks[route.target].as_target)
+  @last_detour = @detour
 }
-
-fn Route.target(self) -> Size { @edges[@edges.size - 1] }
 
 // The position of the next edge that can be seen.
 fn Route.next_visible(self, machine: Machine) -> Size? {

@@ -1,29 +1,30 @@
-import livespec { Model, Tester }
+import livespec { Model, Step, Tester }
+import random
+import ./plain { random_model }
 
 type Subject = Tester<Int, Int, Int>
 
-// Follows the tester's advice until it has covered this many transitions, and returns how many
-// steps that took. Whenever it listens, respond says what the component does.
-fn steps_to_cover(edit tester: Subject, count: Int, respond: fn(Subject) -> Int?) -> Int {
+// The component gives the first output that it may, or none if it's shy. A :stop restarts it.
+fn take_step(edit tester: Subject, step: Step<Int>, is_shy: Bool = false) {
+  match step {
+    :send(input) => tester.record_input(input)
+    :listen => if not is_shy and tester.allowed_responses()[0] is :output(output) {
+      tester.record_output(output)
+    } else {
+      tester.record_silence()
+    }
+    :stop => tester.record_restart()
+  }
+}
+
+// Follows the tester's advice until it has covered this many transitions, and counts the steps.
+fn steps_to_cover(edit tester: Subject, count: Int, is_shy: Bool = false) -> Int {
   for step in 0..5000 {
     if tester.summary().definite.size >= count { return step }
-    match tester.next_step() {
-      :send(input) => tester.record_input(input)
-      :listen => if respond(tester) is some(output) {
-        tester.record_output(output)
-      } else {
-        tester.record_silence()
-      }
-      :stop => tester.record_restart()
-    }
+    take_step(edit tester, tester.next_step(), is_shy)
   }
 
   panic("it never got to {tester.summary().untested}")
-}
-
-// A component that always gives the first output that it may.
-fn first_output(tester: Subject) -> Int? {
-  if tester.allowed_responses()[0] is :output(output) { output } else { none }
 }
 
 // Each digit has one right input of three, and a wrong one starts over. A random walk would take
@@ -40,7 +41,7 @@ test "it opens a lock that chance never would" {
   var tester = Tester.new(lock(15), each(0..3))
 
   // There are 48 transitions and 16 silences, and at most 15 steps lead to each.
-  expect steps_to_cover(edit tester, 48, first_output) <= 400
+  expect steps_to_cover(edit tester, 48) <= 400
 }
 
 test "responses that never come don't keep it from the far end" {
@@ -48,7 +49,7 @@ test "responses that never come don't keep it from the far end" {
   model.input(0, 9, -1)
   for output in 0..10 { model.output(-1, output, 0) }
   var tester = Tester.new(model, each(0..3))
-  expect steps_to_cover(edit tester, 50, first_output) <= 800
+  expect steps_to_cover(edit tester, 50) <= 800
   expect tester.summary().untested.size == 9
 }
 
@@ -60,7 +61,7 @@ test "branches that can never be told apart don't keep it from the far end" {
   }
 
   var tester = Tester.new(model, each(0..3))
-  expect steps_to_cover(edit tester, 48, first_output) <= 800
+  expect steps_to_cover(edit tester, 48) <= 800
   expect tester.summary().possible.size == 4
 }
 
@@ -71,14 +72,14 @@ test "it listens to find out whether an input is safe" {
   model.output(1, 0, 0)
   model.input(2, 1, 0)
   var tester = Tester.new(model, each(0..3))
-  expect steps_to_cover(edit tester, 2, _ => none) <= 4
+  expect steps_to_cover(edit tester, 2, is_shy: true) <= 4
 }
 
 test "it stops at a dead end, and takes another branch after a restart" {
   var model = Model<Int, Int, Int>.new(0)
   for branch in 1..=5 { model.input(0, branch, branch) }
   var tester = Tester.new(model, each(0..3))
-  expect steps_to_cover(edit tester, 5, first_output) <= 14
+  expect steps_to_cover(edit tester, 5) <= 14
 }
 
 test "unprompted outputs don't put it off its route" {
@@ -99,4 +100,24 @@ test "unprompted outputs don't put it off its route" {
   }
 
   expect tester.summary().definite.size == 64
+}
+
+// The seeds are fixed, since steering is a heuristic, and a long enough search would find bad luck.
+test "it covers whatever a short random walk does, though the component never varies" {
+  for seed in 0..100 {
+    var rng = random.new(seed)
+    model = random_model(edit rng).built()
+    var guided = Tester.new(model, seed), walker = Tester.new(model)
+    for step in 1..=1000 {
+      take_step(edit guided, if step % 20 == 0 { :stop } else { guided.next_step() })
+    }
+
+    for step in 1..=60 {
+      options = walker.permitted_inputs().map(input => Step<Int>.send(input)) + [:listen]
+      take_step(edit walker, if step % 20 == 0 { :stop } else { options[rng.below(options.size)] })
+    }
+
+    covered = guided.summary().definite
+    expect (seed, walker.summary().definite.filter(move => not covered.has(move))) == (seed, [])
+  }
 }
