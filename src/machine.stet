@@ -11,9 +11,67 @@ pub type Machine {
   // For each state, the positions of the edges that leave it.
   pub readonly outgoing: List<List<Size>>,
 }
+  claim @outgoing.size > 0 and fits(@edges, @outgoing.size)
+  claim is_index(@outgoing, @edges)
+
+pub spec fn fits(edges: [Edge], state_count: Int) -> Bool {
+  every edge in edges { edge.from < state_count and edge.to < state_count }
+}
+
+pub spec fn is_index(outgoing: [List<Size>], edges: [Edge]) -> Bool {
+  (every id, edge in edges { edge.from < outgoing.size and outgoing[edge.from].has(id) })
+    and every state, ids in outgoing {
+      every id in ids { id < edges.size and edges[id].from == state }
+    }
+}
+
+// A state that isn't excused owes a response if it has an output, or a hidden move to a state that
+// owes one.
+pub spec fn owes_response(transitions: [Edge], is_excused: [Bool], state: Int) -> Bool {
+  any chain: Chain { leads_to_output(transitions, is_excused, state, chain) }
+}
+
+// The positions of some hidden moves, and then of an output.
+pub spec type Chain = output(Int) | hidden(Int, Chain)
+
+pub spec fn leads_to_output(
+  transitions: [Edge],
+  is_excused: [Bool],
+  state: Int,
+  chain: Chain,
+) -> Bool {
+  if not 0 <= state < is_excused.size or is_excused[state] { return false }
+  match chain {
+    :output(id) => 0 <= id < transitions.size
+      and transitions[id].from == state
+      and transitions[id].label is :output(_)
+    :hidden(id, rest) => 0 <= id < transitions.size
+      and transitions[id].from == state
+      and transitions[id].label is :hidden
+      and leads_to_output(transitions, is_excused, transitions[id].to, rest)
+  }
+}
 
 // is_excused has an item for each state, which is true if the model allows it to be silent.
 pub fn Machine.new(transitions: [Edge], is_excused: [Bool]) -> Machine {
+  proved require is_excused.size > 0 and fits(transitions, is_excused.size)
+
+  // It has the model's transitions, and adds only restarts and the silences that are allowed.
+  claim result.outgoing.size == is_excused.size
+  claim transitions.is_prefix_of(result.edges)
+  claim every id in transitions.size..result.edges.size {
+    edge = result.edges[id]
+    (edge.label is :restart and edge.to == 0)
+      or (edge.label is :silence
+        and edge.to == edge.from
+        and not owes_response(transitions, is_excused, edge.from))
+  }
+
+  claim every state in 0..is_excused.size {
+    owes_response(transitions, is_excused, state)
+      or result.edges.has(Edge { from: state, label: :silence, to: state })
+  }
+
   owes = owing_states(transitions, is_excused)
   var edges = copy transitions
   for state in 0..owes.size {
@@ -27,21 +85,126 @@ pub fn Machine.new(transitions: [Edge], is_excused: [Bool]) -> Machine {
   Machine { edges, outgoing }
 }
 
-// Says of each state whether it owes a response. One that isn't excused does if it has an output,
-// or a hidden move to a state that owes one.
 fn owing_states(transitions: [Edge], is_excused: [Bool]) -> List<Bool> {
+  proved require fits(transitions, is_excused.size)
+  claim result.size == is_excused.size
+  claim every state, owes in result { owes == owes_response(transitions, is_excused, state) }
+
   var hidden_sources = List.filled(is_excused.size, List<Size>()), pending = List<Size>()
-  for edge in transitions {
+  for at, edge in transitions {
+    invariant hidden_sources.size == is_excused.size
+    invariant every state in pending {
+      state < is_excused.size
+        and (is_excused[state] or owes_response(transitions, is_excused, state))
+    }
+
+    invariant every id in 0..at {
+      if transitions[id].label is :output(_) { pending.has(transitions[id].from) }
+    }
+
+    invariant every id in 0..at {
+      if transitions[id].label is :hidden {
+        hidden_sources[transitions[id].to].has(transitions[id].from)
+      }
+    }
+
+    invariant every to, sources in hidden_sources {
+      every from in sources {
+        from < is_excused.size and moves_unseen(transitions, from, to)
+      }
+    }
+
+    prove if edge.label is :output(_) and not is_excused[edge.from] {
+      leads_to_output(transitions, is_excused, edge.from, :output(at))
+    }
+
     if edge.label is :hidden { hidden_sources[edge.to].push(edge.from) }
     if edge.label is :output(_) { pending.push(edge.from) }
   }
 
   var owes = List.filled(is_excused.size, false)
   while pending.pop() is some(state) {
+    invariant owes.size == is_excused.size
+    invariant every other in pending {
+      other < is_excused.size
+        and (is_excused[other] or owes_response(transitions, is_excused, other))
+    }
+
+    invariant every other in 0..owes.size {
+      if owes[other] { owes_response(transitions, is_excused, other) }
+    }
+
+    invariant every edge in transitions {
+      if edge.label is :output(_) or (edge.label is :hidden and owes[edge.to]) {
+        owes[edge.from] or is_excused[edge.from] or pending.has(edge.from)
+      }
+    }
+
     if owes[state] or is_excused[state] { continue }
+    prove every from in hidden_sources[state] {
+      is_excused[from] or owes_response(transitions, is_excused, from)
+    } by {
+      debt_passes_back(transitions, is_excused, from, state)
+    }
+
     owes[state] = true
     pending.extend(hidden_sources[state])
   }
 
+  prove every state in 0..owes.size {
+    every chain: Chain {
+      if leads_to_output(transitions, is_excused, state, chain) { owes[state] }
+    }
+  } by {
+    no_debt_is_missed(transitions, is_excused, owes, state, chain)
+  }
+
   owes
+}
+
+spec fn moves_unseen(transitions: [Edge], from: Int, to: Int) -> Bool {
+  any edge in transitions {
+    edge.from == from and edge.label is :hidden and edge.to == to
+  }
+}
+
+proof fn debt_passes_back(transitions: [Edge], is_excused: [Bool], from: Int, to: Int) {
+  require 0 <= from < is_excused.size and moves_unseen(transitions, from, to)
+  require owes_response(transitions, is_excused, to)
+  claim is_excused[from] or owes_response(transitions, is_excused, from)
+
+  prove every id, edge in transitions {
+    every chain: Chain {
+      if edge.from == from
+          and edge.label is :hidden
+          and not is_excused[from]
+          and leads_to_output(transitions, is_excused, edge.to, chain) {
+        owes_response(transitions, is_excused, from)
+      }
+    }
+  } by {
+    prove leads_to_output(transitions, is_excused, from, :hidden(id, chain))
+  }
+}
+
+proof fn no_debt_is_missed(
+  transitions: [Edge],
+  is_excused: [Bool],
+  owes: [Bool],
+  state: Int,
+  chain: Chain,
+) {
+  require owes.size == is_excused.size and fits(transitions, owes.size)
+  require every edge in transitions {
+    if edge.label is :output(_) or (edge.label is :hidden and owes[edge.to]) {
+      owes[edge.from] or is_excused[edge.from]
+    }
+  }
+
+  require leads_to_output(transitions, is_excused, state, chain)
+  claim 0 <= state < owes.size and owes[state]
+
+  if chain is :hidden(id, rest) {
+    no_debt_is_missed(transitions, is_excused, owes, transitions[id].to, rest)
+  }
 }

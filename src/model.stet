@@ -17,6 +17,8 @@ pub type Model<State: Key + Copy + Owned, Input: Key + Copy + Owned, Output: Key
   edges: Set<Edge> = Set(),
   excused: Set<Size> = Set(),
 }
+  claim @states.size > 0
+  claim every edge in @edges { edge.from < @states.size and edge.to < @states.size }
 
 pub fn Model.new(start: State) -> Model<State, Input, Output> { Model { states: Set.of([start]) } }
 
@@ -77,6 +79,8 @@ fn Model.machine(self) -> Machine {
 }
 
 fn number_of<T: Key + Copy + Owned>(edit values: Set<T>, value: T) -> Size {
+  claim result < values.size and values.size >= old values.size
+
   if values.position(value) is some(number) { return number }
   values.add(value)
   values.size - 1
