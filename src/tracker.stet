@@ -4,8 +4,11 @@
 // endlessly many, so for each state the tracker only keeps which edges all of the explanations that
 // end there use, and which any of them uses.
 
+part tracker_proofs
+
 import bitset { BitSet }
-import ./machine { Label, Machine }
+import ./explanations { Path, can_end, end_of, explains, is_possible, takes_edge }
+import ./machine { Edge, Label, Machine }
 
 // The edges that some explanations use: those that all of them do, and those that any does.
 pub data Usage { always: BitSet, sometimes: BitSet }
@@ -18,11 +21,23 @@ pub type Tracker {
   pub readonly history: List<Label>,
   pub readonly candidates: Candidates,
 }
+  claim @candidates.size > 0
+  claim misses_nothing(@machine.edges, @history, @candidates)
+  claim invents_nothing(@machine, @history, @candidates)
 
 pub fn Tracker.new(take machine: Machine) -> Tracker {
+  claim identical(result.machine, old machine) and result.history.is_empty()
+
   var candidates = Candidates()
   candidates[0] = Usage { always: BitSet.new(), sometimes: BitSet.new() }
-  follow_hidden_moves(machine, edit candidates)
+  prove explains(machine.edges, [], :start)
+  follow_hidden_moves(machine, edit candidates, proof_only([]))
+  prove every path: Path {
+    if explains(machine.edges, [], path) { allows_for(candidates, machine.edges, path) }
+  } by {
+    start_allows_for(machine.edges, candidates, path)
+  }
+
   Tracker { machine, history: [], candidates }
 }
 
@@ -30,49 +45,218 @@ pub fn Tracker.new(take machine: Machine) -> Tracker {
 pub fn Tracker.record(edit self, label: Label) -> Bool {
   require label is not :hidden
 
-  var next = follow_label(@machine, @candidates, label)
+  // It's accepted exactly when some state that's consistent with the whole history permits it.
+  claim result == any edge in @machine.edges {
+    edge.label == label and is_possible(@machine.edges, old @history, edge.from)
+  }
+
+  claim if result { @history == old @history + [label] } else { identical(self, old self) }
+  claim identical(@machine, old @machine)
+
+  proof candidates_are_the_possible_states(self)
+  var next = follow_label(@machine, @candidates, label, proof_only(@history))
   if next.is_empty() { return false }
-  follow_hidden_moves(@machine, edit next)
+  spec first = next
+  follow_hidden_moves(@machine, edit next, proof_only(@history + [label]))
+  proof growth_keeps_followed(@machine.edges, @candidates, label, first, next)
+  prove every path: Path {
+    if explains(@machine.edges, @history + [label], path) { allows_for(next, @machine.edges, path) }
+  } by {
+    next_allows_for(@machine.edges, @history, label, @candidates, next, path)
+  }
+
   @candidates = next
   @history.push(label)
   true
 }
 
-// The usage of all the explanations, wherever they end.
-pub fn Tracker.usage(self) -> Usage {
-  var total: Usage? = none
-  for _, usage in @candidates {
-    if edit total is some(so_far) { so_far.include(usage) } else { total = usage }
+pub proof fn candidates_are_the_possible_states(tracker: Tracker) {
+  claim every state: Size {
+    tracker.candidates.has(state) == is_possible(tracker.machine.edges, tracker.history, state)
   }
-
-  total else panic("a history that nothing explains is never recorded")
 }
 
-fn follow_label(machine: Machine, candidates: Candidates, label: Label) -> Candidates {
-  var next = Candidates()
-  for state, usage in candidates {
-    for id in machine.outgoing[state] {
-      edge = machine.edges[id]
-      if edge.label == label { _ = arrive(edit next, edge.to, usage.followed_by(id)) }
+// The usage of all the explanations, wherever they end.
+pub fn Tracker.usage(self) -> Usage {
+  claim every id: Int {
+    result.always.has(id) == every path: Path {
+      if explains(@machine.edges, @history, path) { takes_edge(path, id) }
     }
+  }
+
+  claim every id: Int {
+    result.sometimes.has(id) == any path: Path {
+      explains(@machine.edges, @history, path) and takes_edge(path, id)
+    }
+  }
+
+  merged(@candidates)
+}
+
+fn merged(candidates: Candidates) -> Usage {
+  require candidates.size > 0
+  claim every state: Size {
+    if candidates.has(state) { covers(result, candidates[state]) }
+  }
+
+  claim every id: Int {
+    result.always.has(id) or any state: Size {
+      candidates.has(state) and not candidates[state].always.has(id)
+    }
+  }
+
+  claim every id: Int {
+    if result.sometimes.has(id) {
+      any state: Size {
+        candidates.has(state) and candidates[state].sometimes.has(id)
+      }
+    }
+  }
+
+  states = candidates.keys()
+  var total = copy candidates[states[0]]
+  for at in 1..states.size {
+    invariant every done in 0..at { covers(total, candidates[states[done]]) }
+    invariant every id: Int {
+      total.always.has(id) or any state: Size {
+        candidates.has(state) and not candidates[state].always.has(id)
+      }
+    }
+
+    invariant every id: Int {
+      if total.sometimes.has(id) {
+        any state: Size {
+          candidates.has(state) and candidates[state].sometimes.has(id)
+        }
+      }
+    }
+
+    total.include(candidates[states[at]])
+  }
+
+  total
+}
+
+fn follow_label(
+  machine: Machine,
+  candidates: Candidates,
+  label: Label,
+  history: ProofOnly<List<Label>>,
+) -> Candidates {
+  proved require label is not :hidden and invents_nothing(machine, history, candidates)
+  claim invents_nothing(machine, history + [label], result)
+  claim are_followed(machine.edges, candidates, label, result)
+  claim if result.size > 0 {
+    any edge in machine.edges { edge.label == label and candidates.has(edge.from) }
+  }
+
+  var next = Candidates()
+  states = candidates.keys()
+  for at, state in states {
+    invariant invents_nothing(machine, history + [label], next)
+    invariant every done in 0..at {
+      is_followed(machine.edges, states[done], candidates[states[done]], label, next)
+    }
+
+    invariant if next.size > 0 {
+      any edge in machine.edges { edge.label == label and candidates.has(edge.from) }
+    }
+
+    _ = follow_edges(machine, state, candidates[state], label, edit next, history)
   }
 
   next
 }
 
 // A state is visited again whenever its usage changes, since the states after it inherit that.
-fn follow_hidden_moves(machine: Machine, edit candidates: Candidates) {
-  var pending = Set.of(candidates.keys())
+fn follow_hidden_moves(
+  machine: Machine,
+  edit candidates: Candidates,
+  history: ProofOnly<List<Label>>,
+) {
+  proved require invents_nothing(machine, history, candidates)
+  claim invents_nothing(machine, history, candidates) and only_grew(old candidates, candidates)
+  claim are_followed(machine.edges, candidates, :hidden, candidates)
+
+  var pending = candidates.keys()
   while not pending.is_empty() {
-    for state in replace(edit pending, Set<Size>()) {
-      for id in machine.outgoing[state] {
-        edge = machine.edges[id]
-        if edge.label is not :hidden { continue }
-        usage = candidates[state].followed_by(id)
-        if arrive(edit candidates, edge.to, usage) { pending.add(edge.to) }
+    invariant invents_nothing(machine, history, candidates)
+      and only_grew(old candidates, candidates)
+    invariant every state in pending { candidates.has(state) }
+    invariant every state: Size {
+      if candidates.has(state) {
+        pending.has(state)
+          or is_followed(machine.edges, state, candidates[state], :hidden, candidates)
       }
     }
+
+    var changed = Set<Size>()
+    for at, state in pending {
+      invariant invents_nothing(machine, history, candidates)
+        and only_grew(old candidates, candidates)
+      invariant every other in pending { candidates.has(other) }
+      invariant every other in changed { candidates.has(other) }
+      invariant every other: Size {
+        if candidates.has(other) {
+          changed.has(other)
+            or pending[at..].has(other)
+            or is_followed(machine.edges, other, candidates[other], :hidden, candidates)
+        }
+      }
+
+      usage = copy candidates[state]
+      changed.extend(follow_edges(machine, state, usage, :hidden, edit candidates, history))
+    }
+
+    pending = changed.keys()
   }
+}
+
+// Takes each edge with this label from a state, and returns the states in next that this changed.
+fn follow_edges(
+  machine: Machine,
+  state: Size,
+  usage: Usage,
+  label: Label,
+  edit next: Candidates,
+  history: ProofOnly<List<Label>>,
+) -> List<Size> {
+  proved require state < machine.outgoing.size and is_real(machine.edges, history, state, usage)
+  proved require invents_nothing(machine, history_after(history, label), next)
+  claim invents_nothing(machine, history_after(history, label), next) and only_grew(old next, next)
+  claim is_followed(machine.edges, state, usage, label, next)
+  claim every other in result { next.has(other) }
+  claim every other: Size {
+    result.has(other) or identical(next.get(other), (old next).get(other))
+  }
+
+  claim identical(next, old next)
+    or any edge in machine.edges { edge.label == label and edge.from == state }
+
+  var changed = List<Size>()
+  for at, id in machine.outgoing[state] {
+    invariant invents_nothing(machine, history_after(history, label), next)
+      and only_grew(old next, next)
+    invariant every done in machine.outgoing[state][..at] {
+      if machine.edges[done].label == label { inherits(next, machine.edges[done].to, usage, done) }
+    }
+
+    invariant every other in changed { next.has(other) }
+    invariant every other: Size {
+      changed.has(other) or identical(next.get(other), (old next).get(other))
+    }
+
+    invariant identical(next, old next)
+      or any edge in machine.edges { edge.label == label and edge.from == state }
+
+    edge = machine.edges[id]
+    if edge.label != label { continue }
+    longer = usage.followed_by(id)
+    proof extension_is_real(machine.edges, history, usage, id, longer)
+    if arrive(edit next, edge.to, longer) { changed.push(edge.to) }
+  }
+
+  changed
 }
 
 // Adds some explanations that end in a state, and returns true if that changed anything.
@@ -88,6 +272,8 @@ fn arrive(edit candidates: Candidates, state: Size, take usage: Usage) -> Bool {
 }
 
 fn Usage.followed_by(self, id: Size) -> Usage {
+  claim is_extension(self, id, result)
+
   var longer = copy self
   longer.always.add(id)
   longer.sometimes.add(id)
