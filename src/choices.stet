@@ -1,22 +1,50 @@
 // What may happen next, given the states that are still possible.
 
 import graph { Graph }
+import ./explanations { is_possible }
 import ./machine { Edge, Label }
-import ./tracker { Tracker }
+import ./tracker { Tracker, candidates_are_the_possible_states }
 
 // The outputs that the tracker would accept, in order, and then silence if it would accept that.
 pub fn allowed_responses(tracker: Tracker) -> List<Label> {
-  var outputs = Set<Size>(), allows_silence = false
-  for state, _ in tracker.candidates {
-    for id in tracker.machine.outgoing[state] {
-      label = tracker.machine.edges[id].label
-      if label is :output(output) { outputs.add(output) }
-      if label is :silence { allows_silence = true }
-    }
+  claim every label: Label {
+    result.has(label)
+      == (label is :output(_) | :silence and any edge in tracker.machine.edges {
+        edge.label == label and is_possible(tracker.machine.edges, tracker.history, edge.from)
+      })
   }
 
-  var labels = outputs.keys().sorted().map(output => Label.output(output))
-  if allows_silence { labels.push(:silence) }
+  proof candidates_are_the_possible_states(tracker)
+  var labels = open_labels(tracker).keys().filter(label => label is :output(_) | :silence)
+  labels.sort_by(label => if label is :output(output) { (0, output) } else { (1, 0) })
+  labels
+}
+
+// The labels of the edges that leave the possible states.
+fn open_labels(tracker: Tracker) -> Set<Label> {
+  claim every edge in tracker.machine.edges {
+    if tracker.candidates.has(edge.from) { result.has(edge.label) }
+  }
+
+  claim every label in result {
+    any edge in tracker.machine.edges { edge.label == label and tracker.candidates.has(edge.from) }
+  }
+
+  machine = tracker.machine
+  states = tracker.candidates.keys()
+  var labels = Set<Label>()
+  for at, state in states {
+    invariant every done in states[..at] {
+      every id in machine.outgoing[done] { labels.has(machine.edges[id].label) }
+    }
+
+    invariant every label in labels {
+      any edge in machine.edges { edge.label == label and tracker.candidates.has(edge.from) }
+    }
+
+    labels.extend(machine.outgoing[state].map(id => machine.edges[id].label))
+  }
+
   labels
 }
 
