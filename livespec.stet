@@ -8,8 +8,9 @@ pub module
 part src/model, src/reports, src/running
 
 import ./src/choices
+import ./src/explanations { Path, explains, is_possible, takes_edge }
 import ./src/guide { Advice, Guide }
-import ./src/machine { Edge, Label, Machine }
+import ./src/machine { Edge, Label, Machine, owes_response }
 import ./src/tracker { Tracker }
 
 // What to do next. After :stop, nothing more can happen until the component is restarted.
@@ -21,6 +22,16 @@ pub type Tester<State: Key + Copy + Owned, Input: Key + Copy + Owned, Output: Ke
   model: Model<State, Input, Output>,
   tracker: Tracker,
   guide: Guide,
+}
+  claim @tracker.machine.is_built_from(@model.edges.keys(), @model.excuses())
+
+// The state with this number is consistent with the whole history.
+spec fn Tester.may_be_in(self, state: Int) -> Bool {
+  is_possible(@tracker.machine.edges, @tracker.history, state)
+}
+
+spec fn Tester.is_explained_by(self, path: Path) -> Bool {
+  explains(@tracker.machine.edges, @tracker.history, path)
 }
 
 // The component has to be in the model's starting state. The same seed and the same events give the
@@ -60,12 +71,35 @@ pub fn Tester.record_input(edit self, input: Input) fails ForbiddenInput<Input> 
 
 // Records that the component gave an output.
 pub fn Tester.record_output(edit self, output: Output) fails Violation<State, Input, Output> {
+  claim succeeds == any edge in @model.edges {
+    edge.label is :output(number)
+      and @model.outputs.position(output) == number
+      and (old self).may_be_in(edge.from)
+  }
+
+  claim if fails {
+    identical(self, old self)
+  } else {
+    @model.outputs.position(output) is some(number)
+      and @tracker.history == old @tracker.history + [:output(number)]
+  }
+
   number = @model.outputs.position(output) else fail @violation(:output(output))
   if not @record(:output(number)) { fail @violation(:output(output)) }
 }
 
 // Records that the component said nothing for longer than any response may take.
 pub fn Tester.record_silence(edit self) fails Violation<State, Input, Output> {
+  claim fails == every state in 0..@model.states.size {
+    if (old self).may_be_in(state) { owes_response(@model.edges.keys(), @model.excuses(), state) }
+  }
+
+  claim if fails {
+    identical(self, old self)
+  } else {
+    @tracker.history == old @tracker.history + [:silence]
+  }
+
   if not @record(:silence) { fail @violation(:silence) }
 }
 
@@ -107,6 +141,30 @@ pub fn Tester.history(self) -> List<Event<Input, Output>> {
 
 // How much of the model has been tested so far.
 pub fn Tester.summary(self) -> Summary<State, Input, Output> {
+  spec transitions = @model.transitions()
+
+  claim every transition in result.definite {
+    any id in 0..transitions.size {
+      transitions[id] == transition and every path: Path {
+        if @is_explained_by(path) { takes_edge(path, id) }
+      }
+    }
+  }
+
+  claim every id, transition in transitions {
+    if every path: Path {
+      if @is_explained_by(path) { takes_edge(path, id) }
+    } {
+      result.definite.has(transition)
+    } else if any path: Path { @is_explained_by(path) and takes_edge(path, id) } {
+      result.possible.has(transition)
+    } else {
+      result.untested.has(transition)
+    }
+  }
+
+  claim result.definite.size + result.possible.size + result.untested.size == @model.edges.size
+
   usage = @tracker.usage()
   var summary = Summary<State, Input, Output> { definite: [], possible: [], untested: [] }
   for id, transition in @model.transitions() {

@@ -52,25 +52,27 @@ pub spec fn leads_to_output(
   }
 }
 
+// It has the model's transitions, and adds only restarts and the silences that are allowed.
+pub spec fn Machine.is_built_from(self, transitions: [Edge], is_excused: [Bool]) -> Bool {
+  @outgoing.size == is_excused.size
+    and transitions.is_prefix_of(@edges)
+    and (every id in transitions.size..@edges.size {
+      edge = @edges[id]
+      (edge.label is :restart and edge.to == 0)
+        or (edge.label is :silence
+          and edge.to == edge.from
+          and not owes_response(transitions, is_excused, edge.from))
+    })
+    and every state in 0..is_excused.size {
+      owes_response(transitions, is_excused, state)
+        or @edges.has(Edge { from: state, label: :silence, to: state })
+    }
+}
+
 // is_excused has an item for each state, which is true if the model allows it to be silent.
 pub fn Machine.new(transitions: [Edge], is_excused: [Bool]) -> Machine {
   proved require is_excused.size > 0 and fits(transitions, is_excused.size)
-
-  // It has the model's transitions, and adds only restarts and the silences that are allowed.
-  claim result.outgoing.size == is_excused.size
-  claim transitions.is_prefix_of(result.edges)
-  claim every id in transitions.size..result.edges.size {
-    edge = result.edges[id]
-    (edge.label is :restart and edge.to == 0)
-      or (edge.label is :silence
-        and edge.to == edge.from
-        and not owes_response(transitions, is_excused, edge.from))
-  }
-
-  claim every state in 0..is_excused.size {
-    owes_response(transitions, is_excused, state)
-      or result.edges.has(Edge { from: state, label: :silence, to: state })
-  }
+  claim result.is_built_from(transitions, is_excused)
 
   owes = owing_states(transitions, is_excused)
   var edges = copy transitions

@@ -19,6 +19,7 @@ pub type Model<State: Key + Copy + Owned, Input: Key + Copy + Owned, Output: Key
 }
   claim @states.size > 0
   claim every edge in @edges { edge.from < @states.size and edge.to < @states.size }
+  claim every edge in @edges { edge.label is not :silence | :restart }
 
 pub fn Model.new(start: State) -> Model<State, Input, Output> { Model { states: Set.of([start]) } }
 
@@ -71,12 +72,15 @@ pub fn Model.transitions(self) -> List<Transition<State, Input, Output>> {
 }
 
 fn Model.add(edit self, from: State, label: Label, to: State) {
+  require label is not :silence | :restart
+
   @edges.add(Edge { from: number_of(edit @states, from), label, to: number_of(edit @states, to) })
 }
 
-fn Model.machine(self) -> Machine {
-  Machine.new(@edges.keys(), List.filled_by(@states.size, state => @excused.has(state)))
-}
+fn Model.machine(self) -> Machine { Machine.new(@edges.keys(), @excuses()) }
+
+// Says of each state whether it's allowed to be silent.
+fn Model.excuses(self) -> List<Bool> { List.filled_by(@states.size, state => @excused.has(state)) }
 
 fn number_of<T: Key + Copy + Owned>(edit values: Set<T>, value: T) -> Size {
   claim result < values.size and values.size >= old values.size
