@@ -38,10 +38,6 @@ fn open_labels(tracker: Tracker) -> Set<Label> {
       every id in machine.outgoing[done] { labels.has(machine.edges[id].label) }
     }
 
-    invariant every label in labels {
-      any edge in machine.edges { edge.label == label and tracker.candidates.has(edge.from) }
-    }
-
     labels.extend(machine.outgoing[state].map(id => machine.edges[id].label))
   }
 

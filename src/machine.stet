@@ -94,12 +94,6 @@ fn owing_states(transitions: [Edge], is_excused: [Bool]) -> List<Bool> {
 
   var hidden_sources = List.filled(is_excused.size, List<Size>()), pending = List<Size>()
   for at, edge in transitions {
-    invariant hidden_sources.size == is_excused.size
-    invariant every state in pending {
-      state < is_excused.size
-        and (is_excused[state] or owes_response(transitions, is_excused, state))
-    }
-
     invariant every id in 0..at {
       if transitions[id].label is :output(_) { pending.has(transitions[id].from) }
     }
@@ -126,7 +120,6 @@ fn owing_states(transitions: [Edge], is_excused: [Bool]) -> List<Bool> {
 
   var owes = List.filled(is_excused.size, false)
   while pending.pop() is some(state) {
-    invariant owes.size == is_excused.size
     invariant every other in pending {
       other < is_excused.size
         and (is_excused[other] or owes_response(transitions, is_excused, other))

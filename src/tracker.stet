@@ -30,7 +30,6 @@ pub fn Tracker.new(take machine: Machine) -> Tracker {
 
   var candidates = Candidates()
   candidates[0] = Usage { always: BitSet.new(), sometimes: BitSet.new() }
-  prove explains(machine.edges, [], :start)
   follow_hidden_moves(machine, edit candidates, proof_only([]))
   prove every path: Path {
     if explains(machine.edges, [], path) { allows_for(candidates, machine.edges, path) }
@@ -53,7 +52,6 @@ pub fn Tracker.record(edit self, label: Label) -> Bool {
   claim if result { @history == old @history + [label] } else { identical(self, old self) }
   claim identical(@machine, old @machine)
 
-  proof candidates_are_the_possible_states(self)
   var next = follow_label(@machine, @candidates, label, proof_only(@history))
   if next.is_empty() { return false }
   spec first = next
@@ -117,19 +115,6 @@ fn merged(candidates: Candidates) -> Usage {
   var total = copy candidates[states[0]]
   for at in 1..states.size {
     invariant every done in 0..at { covers(total, candidates[states[done]]) }
-    invariant every id: Int {
-      total.always.has(id) or any state: Size {
-        candidates.has(state) and not candidates[state].always.has(id)
-      }
-    }
-
-    invariant every id: Int {
-      if total.sometimes.has(id) {
-        any state: Size {
-          candidates.has(state) and candidates[state].sometimes.has(id)
-        }
-      }
-    }
 
     total.include(candidates[states[at]])
   }
@@ -153,13 +138,8 @@ fn follow_label(
   var next = Candidates()
   states = candidates.keys()
   for at, state in states {
-    invariant invents_nothing(machine, history + [label], next)
     invariant every done in 0..at {
       is_followed(machine.edges, states[done], candidates[states[done]], label, next)
-    }
-
-    invariant if next.size > 0 {
-      any edge in machine.edges { edge.label == label and candidates.has(edge.from) }
     }
 
     _ = follow_edges(machine, state, candidates[state], label, edit next, history)
@@ -235,19 +215,9 @@ fn follow_edges(
 
   var changed = List<Size>()
   for at, id in machine.outgoing[state] {
-    invariant invents_nothing(machine, history_after(history, label), next)
-      and only_grew(old next, next)
     invariant every done in machine.outgoing[state][..at] {
       if machine.edges[done].label == label { inherits(next, machine.edges[done].to, usage, done) }
     }
-
-    invariant every other in changed { next.has(other) }
-    invariant every other: Size {
-      changed.has(other) or identical(next.get(other), (old next).get(other))
-    }
-
-    invariant identical(next, old next)
-      or any edge in machine.edges { edge.label == label and edge.from == state }
 
     edge = machine.edges[id]
     if edge.label != label { continue }

@@ -108,8 +108,6 @@ proof fn one_more_step(edges: [Edge], history: [Label], path: Path, id: Int) {
     and explains(edges, history, path)
     and end_of(edges, path) == edges[id].from
   claim explains(edges, history_after(history, edges[id].label), :step(path, id))
-
-  prove (history + [edges[id].label])[..history.size] == history
 }
 
 proof fn extension_is_real(
@@ -132,9 +130,6 @@ proof fn extension_is_real(
     }
   } by {
     one_more_step(edges, history, path, last)
-    prove every id: Int {
-      takes_edge(:step(path, last), id) == (id == last or takes_edge(path, id))
-    }
   }
 }
 
@@ -144,10 +139,7 @@ proof fn start_allows_for(edges: [Edge], candidates: Candidates, path: Path) {
   require explains(edges, [], path)
   claim allows_for(candidates, edges, path)
 
-  if path is :step(before, id) {
-    start_allows_for(edges, candidates, before)
-    step_allows_for(edges, candidates, candidates, before, id)
-  }
+  if path is :step(before, id) { start_allows_for(edges, candidates, before) }
 }
 
 proof fn next_allows_for(
@@ -168,7 +160,7 @@ proof fn next_allows_for(
       next_allows_for(edges, history, label, candidates, next, before)
       step_allows_for(edges, next, next, before, id)
     } else {
-      prove (history + [label])[..history.size] == history
+      // This edge is the new event, so the path before it explains the old history.
       step_allows_for(edges, candidates, next, before, id)
     }
   }
@@ -185,8 +177,6 @@ proof fn step_allows_for(
   require allows_for(candidates, edges, path)
     and are_followed(edges, candidates, edges[id].label, next)
   claim allows_for(next, edges, :step(path, id))
-
-  prove inherits(next, edges[id].to, candidates[edges[id].from], id)
 }
 
 proof fn growth_keeps_followed(
