@@ -14,3 +14,13 @@ The spec leaves these open.
 4. A failure lists exactly the responses that would have been accepted.
 5. I'm never told to send an input that my component might not be ready for.
 6. A transition that my component never takes doesn't keep the tester from trying the others.
+
+## Other rules
+- A transition that's added twice counts once.
+- A call that fails changes nothing, and isn't remembered. A caller who carries on after a Violation gets a summary of the accepted events.
+- An input that a state doesn't take at once is assumed to wait until hidden moves reach a state that does.
+- An explanation may end with hidden moves, so those that could follow the last event are possibly covered.
+- A history, in a Violation too, goes back to the last restart. The tester never asks for a restart, except by advising `:stop`.
+- The tester aims to listen once in each state that may be silent, to catch stray outputs. Silences aren't in the summary.
+- `run` goes on at random once everything is covered, and its last step always listens.
+- If the component's `send` fails, the input isn't recorded, though it may have arrived. Restart before going on.
