@@ -61,14 +61,11 @@ Transition<State: Shown, Input: Shown, Output: Shown> is Shown {
   }
 }
 
+// It's one line, since the log of an uncaught failure would escape line breaks.
 Violation<State: Shown, Input: Shown, Output: Shown> is Shown {
   fn text(self) -> Text {
-    """
-      unexpected {@observed}
-        allowed: {listed(@allowed)}
-        possible states: {listed(@states)}
-        history: {listed(@history)}
-      """
+    "unexpected {@observed}; allowed: {listed(@allowed)}; "
+      + "possible states: {listed(@states)}; history: {listed(@history)}"
   }
 }
 

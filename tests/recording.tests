@@ -87,10 +87,7 @@ test "the reports can be printed" {
   tester.record_input("kick") catch refusal { reports.push("{refusal}") }
   reports.push("{tester.summary()}")
   expect reports.join("\n") == """
-    unexpected output soup
-      allowed: output tea, silence
-      possible states: paid, brewing, jammed
-      history: input coin
+    unexpected output soup; allowed: output tea, silence; possible states: paid, brewing, jammed; history: input coin
     not every possible state takes input kick (permitted: none)
     1 definite, 2 possible, 4 untested
       possible: paid -- hidden --> brewing
