@@ -1,6 +1,6 @@
 import livespec { Component, Model, Tester, Violation }
 import random
-import ./plain { Move, PlainModel, random_model }
+import ./plain { History, Move, PlainModel, random_model }
 
 // Does as a model says, makes its choices at random, and remembers what it really did.
 type Actor { model: PlainModel, rng: random.Rng, state: Int = 0, taken: Set<Move> = Set() }
@@ -152,4 +152,82 @@ test "without interrupts, no input crosses a response that's owed" {
 
   var patient = Tester.new(model, interrupts: false)
   expect patient.run(edit worker, 50, 1s).untested.map(t => t.to) == ["canceled", "idle"]
+}
+
+// Echoes each input, after a delay.
+type SlowEcho { delay: Duration, reply: Int? = none }
+
+SlowEcho is Component<Int, Int> {
+  fn send(edit self, input: Int) { @reply = input }
+
+  fn receive(edit self, patience: Duration) -> Int? {
+    if patience >= @delay { @reply.take() } else { none }
+  }
+}
+
+test "a response may take all of the patience, and no more" {
+  var model = Model<Text, Int, Int>.new("idle")
+  model.input("idle", 7, "asked")
+  model.output("asked", 7, "idle")
+
+  var tester = Tester.new(model), just_in_time = SlowEcho { delay: 2s }
+  expect tester.run(edit just_in_time, 20, 2s).definite.size == 2
+
+  var too_slow = SlowEcho { delay: 2s + 1us }
+  expect tester.run(edit too_slow, 20, 2s) fails Violation { observed: :silence, .. }
+}
+
+// A connection to an Actor that notes what really passed, and fails one of its calls.
+type Wire { actor: Actor, failing_call: Int, calls: Int = 0, passed: History = [] }
+
+const wire_patience = 3s
+
+fn Wire.begin_call(edit self) {
+  @calls += 1
+  if @calls == @failing_call { fail Disconnected {} }
+}
+
+Wire is Component<Int, Int> {
+  fn send(edit self, input: Int) fails Disconnected {
+    @begin_call()
+    @actor.send(input)
+    @passed.push(:input(input))
+  }
+
+  fn receive(edit self, patience: Duration) -> Int? fails Disconnected {
+    @begin_call()
+    reply = @actor.receive(patience)
+    if reply is some(output) {
+      @passed.push(:output(output))
+    } else if patience == wire_patience {
+      @passed.push(:silence)
+    }
+
+    reply
+  }
+}
+
+test "a run ends when the connection fails, with just what passed in its history" (seed: u64) {
+  var rng = random.new(seed)
+  model = random_model(edit rng)
+  for failing_call in 1..=12 {
+    var tester = Tester.new(model.built(), rng.below(1000), interrupts: rng.chance(0.5))
+    var wire = Wire { actor: Actor { model, rng: random.new(rng.next()) }, failing_call }
+    var has_failed = false
+    _ = tester.run(edit wire, 8, wire_patience) catch Disconnected(_) { has_failed = true }
+    expect has_failed == (wire.calls == failing_call) and wire.calls <= failing_call
+    expect tester.history() == wire.passed
+  }
+}
+
+test "a failure to listen isn't a silence, and an input that wasn't sent isn't recorded" {
+  model = PlainModel { size: 1, moves: [Move { from: 0, action: :input(0), to: 0 }], excused: [] }
+
+  // Two steps make three calls: a look for a waiting output, a send, and the last listen.
+  var tester = Tester.new(model.built())
+  tester.record_silence()
+  var wire = Wire { actor: Actor { model, rng: random.new(0) }, failing_call: each(1..=3) }
+  expect tester.run(edit wire, 2, wire_patience) fails Disconnected {}
+  expect wire.calls == wire.failing_call
+  expect tester.history() == if wire.calls == 3 { [:silence, :input(0)] } else { [:silence] }
 }
