@@ -19,13 +19,24 @@ test "the tester agrees with a search through every explanation" (seed: u64) {
   var rng = random.new(seed)
   for _ in 0..5 {
     model = random_model(edit rng)
-    var tester = Tester.new(model.built()), earlier = List<History>(), history = History()
+    interrupts = rng.chance(0.5)
+    var tester = Tester.new(model.built(), rng.below(1000), interrupts)
+    var earlier = List<History>(), history = History()
     for _ in 0..25 {
       // The advice has to be sound, however often it's ignored.
+      was_silent = history.last() == :silence
       match tester.next_step() {
-        :send(input) => expect model.states(history).all(state => model.takes(state, input))
+        :send(input) => {
+          expect model.states(history).all(state => model.takes(state, input))
+          expect interrupts
+            or was_silent
+            or not model.states(history).any(state => model.owes(state))
+        }
         :listen => {}
-        :stop => expect tester.permitted_inputs() == [] and tester.allowed_responses() == [:silence]
+        :stop => {
+          expect tester.permitted_inputs() == [] and tester.allowed_responses() == [:silence]
+          expect was_silent
+        }
       }
 
       if rng.below(12) == 0 {
@@ -66,9 +77,16 @@ fn check_verdict(
     :silence => tester.record_silence()
   } catch problem {
     match problem {
-      ForbiddenInput(refusal) =>
+      ForbiddenInput(refusal) => {
         expect event == :input(refusal.input) and not permitted.has(refusal.input)
+        expect refusal.permitted.sorted() == permitted
+      }
       Violation(violation) => {
+        expect event == match violation.observed {
+          :output(output) => Event<Int, Int>.output(output)
+          :silence => :silence
+        }
+
         expect Set.of(violation.allowed) == allowed and not allowed.has(violation.observed)
         expect violation.history == history and violation.states.sorted() == model.states(history)
       }

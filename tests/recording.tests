@@ -98,3 +98,18 @@ test "the reports can be printed" {
       untested: refunding -- output refund --> idle
     """
 }
+
+test "states, inputs and outputs are listed in the order that the model met them" {
+  // That's neither their own order, nor the one in which the tester comes to them.
+  var model = Model<Text, Text, Text>.new("start")
+  model.output("last", "yes", "start")
+  model.input("last", "push", "start")
+  model.input("last", "pull", "start")
+  model.output("middle", "no", "start")
+  model.hidden("middle", "last")
+  model.hidden("start", "middle")
+  tester = Tester.new(model)
+  expect tester.possible_states() == ["start", "last", "middle"]
+  expect tester.permitted_inputs() == ["push", "pull"]
+  expect tester.allowed_responses() == [:output("yes"), :output("no")]
+}

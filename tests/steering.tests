@@ -121,3 +121,65 @@ test "it covers whatever a short random walk does, though the component never va
     expect (seed, walker.summary().definite.filter(move => not covered.has(move))) == (seed, [])
   }
 }
+
+test "without interrupts, it listens first if any possible state owes a response" {
+  // An input leads to state 1, which owes an output, or to state 2, which doesn't.
+  var model = Model<Int, Int, Int>.new(0)
+  for state in [1, 2] {
+    model.input(0, 0, state)
+    model.input(state, 1, 0)
+  }
+
+  model.output(1, 0, 0)
+  var tester = Tester.new(model, each(0..10), interrupts: false)
+  for _ in 0..10 {
+    tester.record_input(0)
+    expect tester.next_step() == :listen
+    tester.record_silence()
+    expect tester.next_step() == :send(1)
+    tester.record_input(1)
+  }
+}
+
+test "it listens for a stray output before it stops, on every visit to a dead end" {
+  var model = Model<Int, Int, Int>.new(0)
+  model.input(0, 0, 1)
+  var tester = Tester.new(model, each(0..3))
+  for _ in 0..3 {
+    tester.record_input(0)
+    expect tester.next_step() == :listen
+    tester.record_silence()
+    expect tester.next_step() == :stop
+    tester.record_restart()
+  }
+}
+
+test "it listens once in each state that may be silent" {
+  var tester = Tester.new(lock(5), each(0..3)), listened_in = List<Int>()
+  for _ in 0..200 {
+    step = tester.next_step()
+    if step is :listen { listened_in.extend(tester.possible_states()) }
+    take_step(edit tester, step)
+  }
+
+  expect listened_in.sorted() == [0, 1, 2, 3, 4, 5]
+}
+
+fn first_steps(seed: Int) -> List<Step<Int>> {
+  var tester = Tester.new(lock(5), seed), steps = List<Step<Int>>()
+  for _ in 0..30 {
+    step = tester.next_step()
+    take_step(edit tester, step)
+    steps.push(step)
+  }
+
+  steps
+}
+
+test "the same seed gives the same choices" (seed: Int) {
+  expect first_steps(seed) == first_steps(seed)
+}
+
+test "different seeds give different choices" {
+  expect Set.of(List.filled_by(10, first_steps)).size == 10
+}
