@@ -24,6 +24,8 @@ pub type Tester<State: Key + Copy + Owned, Input: Key + Copy + Owned, Output: Ke
   guide: Guide,
 }
   claim @tracker.machine.is_built_from(@model.edges.keys(), @model.excuses())
+  claim every label in @tracker.history { @model.can_observe(label) }
+  claim every method { identical(@model, old @model) }
 
 // The state with this number is consistent with the whole history.
 spec fn Tester.may_be_in(self, state: Int) -> Bool {
@@ -32,6 +34,18 @@ spec fn Tester.may_be_in(self, state: Int) -> Bool {
 
 spec fn Tester.is_explained_by(self, path: Path) -> Bool {
   explains(@tracker.machine.edges, @tracker.history, path)
+}
+
+// It's the earlier tester after this one event, both for its verdicts and in what it shows.
+spec fn Tester.has_recorded(
+  self,
+  earlier: Tester<State, Input, Output>,
+  event: Event<Input, Output>,
+) -> Bool {
+  @tracker.history.last() is some(label)
+    and @model.is_label_of(label, event)
+    and @tracker.history == earlier.tracker.history + [label]
+    and @history() == earlier.history() + [event]
 }
 
 // The component has to be in the model's starting state. The same seed and the same events give the
@@ -44,6 +58,8 @@ pub fn Tester.new(
   seed: Int = 0,
   interrupts: Bool = true,
 ) -> Tester<State, Input, Output> {
+  claim identical(result.model, old model) and result.tracker.history.is_empty()
+
   tracker = Tracker.new(model.machine())
   guide = Guide.new(tracker.machine, seed, interrupts)
   Tester { model, tracker, guide }
@@ -52,6 +68,8 @@ pub fn Tester.new(
 // Suggests a step toward a transition that isn't definitely covered, or a random one if none can be
 // reached. It's only advice: record whatever really happens.
 pub fn Tester.next_step(edit self) -> Step<Input> {
+  claim identical(@tracker, old @tracker)
+
   match @guide.advise(@tracker) {
     :send(input) => :send(@model.inputs.key_at(input))
     :listen => :listen
@@ -61,6 +79,8 @@ pub fn Tester.next_step(edit self) -> Step<Input> {
 
 // Records that the component was sent an input, which has to be one of `permitted_inputs()`.
 pub fn Tester.record_input(edit self, input: Input) fails ForbiddenInput<Input> {
+  claim if fails { identical(self, old self) } else { @has_recorded(old self, :input(input)) }
+
   if @model.inputs.position(input) is some(number)
       and choices.permitted_inputs(@tracker).has(number) {
     @record_permitted_input(number)
@@ -77,12 +97,7 @@ pub fn Tester.record_output(edit self, output: Output) fails Violation<State, In
       and (old self).may_be_in(edge.from)
   }
 
-  claim if fails {
-    identical(self, old self)
-  } else {
-    @model.outputs.position(output) is some(number)
-      and @tracker.history == old @tracker.history + [:output(number)]
-  }
+  claim if fails { identical(self, old self) } else { @has_recorded(old self, :output(output)) }
 
   number = @model.outputs.position(output) else fail @violation(:output(output))
   if not @record(:output(number)) { fail @violation(:output(output)) }
@@ -94,17 +109,15 @@ pub fn Tester.record_silence(edit self) fails Violation<State, Input, Output> {
     if (old self).may_be_in(state) { owes_response(@model.edges.keys(), @model.excuses(), state) }
   }
 
-  claim if fails {
-    identical(self, old self)
-  } else {
-    @tracker.history == old @tracker.history + [:silence]
-  }
+  claim if fails { identical(self, old self) } else { @has_recorded(old self, :silence) }
 
   if not @record(:silence) { fail @violation(:silence) }
 }
 
 // Records that the component was put back in its starting state. What's been covered stays covered.
 pub fn Tester.record_restart(edit self) {
+  claim @tracker.history == old @tracker.history + [:restart] and @history().is_empty()
+
   if not @record(:restart) { panic("every state has a restart") }
 }
 
@@ -129,6 +142,12 @@ pub fn Tester.allowed_responses(self) -> List<Response<Output>> {
 
 // What has happened since the last restart.
 pub fn Tester.history(self) -> List<Event<Input, Output>> {
+  spec first = @tracker.history.size - result.size
+
+  claim never panics
+  claim first == 0 or (first > 0 and @tracker.history[first - 1] is :restart)
+  claim every at, event in result { @model.is_label_of(@tracker.history[first + at], event) }
+
   labels = @tracker.history
   start = labels.find_last_where(label => label is :restart).map(at => at + 1) else 0
   labels[start..].map(label => match label {
@@ -181,10 +200,14 @@ pub fn Tester.summary(self) -> Summary<State, Input, Output> {
 }
 
 fn Tester.record_permitted_input(edit self, number: Size) {
+  proved require number < @model.inputs.size
+
   if not @record(:input(number)) { panic("a possible state takes a permitted input") }
 }
 
 fn Tester.record(edit self, label: Label) -> Bool {
+  proved require @model.can_observe(label)
+
   if not @tracker.record(label) { return false }
   @guide.follow(@tracker, label)
   true

@@ -52,7 +52,7 @@ pub spec fn leads_to_output(
   }
 }
 
-// It has the model's transitions, and adds only restarts and the silences that are allowed.
+// It has the model's transitions, and adds just a restart for each state and the allowed silences.
 pub spec fn Machine.is_built_from(self, transitions: [Edge], is_excused: [Bool]) -> Bool {
   @outgoing.size == is_excused.size
     and transitions.is_prefix_of(@edges)
@@ -66,6 +66,9 @@ pub spec fn Machine.is_built_from(self, transitions: [Edge], is_excused: [Bool])
     and every state in 0..is_excused.size {
       owes_response(transitions, is_excused, state)
         or @edges.has(Edge { from: state, label: :silence, to: state })
+    }
+    and every state in 0..is_excused.size {
+      @edges.has(Edge { from: state, label: :restart, to: 0 })
     }
 }
 

@@ -30,6 +30,15 @@ spec fn Model.has_values_for(self, edge: Edge) -> Bool {
   }
 }
 
+spec fn Model.can_observe(self, label: Label) -> Bool {
+  match label {
+    :input(input) => input < @inputs.size
+    :output(output) => output < @outputs.size
+    :silence | :restart => true
+    :hidden => false
+  }
+}
+
 // The edge is this transition, with each value replaced by its number.
 spec fn Model.stands_for(self, edge: Edge, transition: Transition<State, Input, Output>) -> Bool {
   @states.position(transition.from) == edge.from
@@ -39,6 +48,15 @@ spec fn Model.stands_for(self, edge: Edge, transition: Transition<State, Input, 
       :output(output) => edge.label is :output(number) and @outputs.position(output) == number
       :hidden => edge.label is :hidden
     }
+}
+
+// The label is this event, with its value replaced by its number.
+spec fn Model.is_label_of(self, label: Label, event: Event<Input, Output>) -> Bool {
+  match event {
+    :input(input) => label is :input(number) and @inputs.position(input) == number
+    :output(output) => label is :output(number) and @outputs.position(output) == number
+    :silence => label is :silence
+  }
 }
 
 spec fn Model.starts_in(self, state: State) -> Bool { @states.position(state) == 0 }
