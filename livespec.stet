@@ -11,7 +11,7 @@ import ./src/choices
 import ./src/explanations { Path, explains, is_possible, takes_edge }
 import ./src/guide { Advice, Guide }
 import ./src/machine { Edge, Label, Machine, owes_response }
-import ./src/tracker { Tracker }
+import ./src/tracker { Tracker, candidates_are_the_possible_states }
 
 // What to do next. After :stop, nothing more can happen until the component is restarted.
 pub type Step<Input> = send(Input) | listen | stop
@@ -34,6 +34,37 @@ spec fn Tester.may_be_in(self, state: Int) -> Bool {
 
 spec fn Tester.is_explained_by(self, path: Path) -> Bool {
   explains(@tracker.machine.edges, @tracker.history, path)
+}
+
+spec fn Tester.allows(self, response: Response<Output>) -> Bool {
+  match response {
+    :output(output) => any edge in @model.edges {
+      edge.label is :output(number)
+        and @model.outputs.position(output) == number
+        and @may_be_in(edge.from)
+    }
+    :silence => any state in 0..@model.states.size {
+      @may_be_in(state) and not owes_response(@model.edges.keys(), @model.excuses(), state)
+    }
+  }
+}
+
+// The violation says what was seen, what would have been accepted, and where the test stood.
+spec fn Tester.is_reported_by(
+  self,
+  violation: Violation<State, Input, Output>,
+  observed: Response<Output>,
+) -> Bool {
+  violation.observed == observed
+    and (every response: Response<Output> { violation.allowed.has(response) == @allows(response) })
+    and @lists_possible_states(violation.states)
+    and violation.history == @history()
+}
+
+spec fn Tester.lists_possible_states(self, states: [State]) -> Bool {
+  every state: State {
+    states.has(state) == (@model.states.position(state) is some(number) and @may_be_in(number))
+  }
 }
 
 // It's the earlier tester after this one event, both for its verdicts and in what it shows.
@@ -91,12 +122,8 @@ pub fn Tester.record_input(edit self, input: Input) fails ForbiddenInput<Input> 
 
 // Records that the component gave an output.
 pub fn Tester.record_output(edit self, output: Output) fails Violation<State, Input, Output> {
-  claim succeeds == any edge in @model.edges {
-    edge.label is :output(number)
-      and @model.outputs.position(output) == number
-      and (old self).may_be_in(edge.from)
-  }
-
+  claim succeeds == (old self).allows(:output(output))
+  claim if fails violation { @is_reported_by(violation, :output(output)) }
   claim if fails { identical(self, old self) } else { @has_recorded(old self, :output(output)) }
 
   number = @model.outputs.position(output) else fail @violation(:output(output))
@@ -109,6 +136,8 @@ pub fn Tester.record_silence(edit self) fails Violation<State, Input, Output> {
     if (old self).may_be_in(state) { owes_response(@model.edges.keys(), @model.excuses(), state) }
   }
 
+  claim succeeds == (old self).allows(:silence)
+  claim if fails violation { @is_reported_by(violation, :silence) }
   claim if fails { identical(self, old self) } else { @has_recorded(old self, :silence) }
 
   if not @record(:silence) { fail @violation(:silence) }
@@ -123,6 +152,10 @@ pub fn Tester.record_restart(edit self) {
 
 // The states that are consistent with the whole history, in the order that the model met them.
 pub fn Tester.possible_states(self) -> List<State> {
+  claim @lists_possible_states(result)
+  claim result.map(state => @model.states.position(state) else 0).is_sorted()
+
+  proof candidates_are_the_possible_states(@tracker)
   @tracker.candidates.keys().sorted().map(state => @model.states.key_at(state))
 }
 
@@ -133,11 +166,28 @@ pub fn Tester.permitted_inputs(self) -> List<Input> {
 
 // The responses that would be accepted now. There's always at least one.
 pub fn Tester.allowed_responses(self) -> List<Response<Output>> {
-  choices.allowed_responses(@tracker).map(label => match label {
+  claim every response: Response<Output> { result.has(response) == @allows(response) }
+
+  labels = choices.allowed_responses(@tracker)
+  responses = labels.map(label => match label {
     :output(output) => Response<Output>.output(@model.outputs.key_at(output))
     :silence => :silence
     :input(_) | :hidden | :restart => panic("a response is an output or a silence")
   })
+
+  prove responses.has(:silence) == labels.has(:silence)
+  prove labels.has(:silence) == @allows(:silence)
+  prove every output: Output {
+    responses.has(:output(output))
+      == (@model.outputs.position(output) is some(number) and labels.has(:output(number)))
+  }
+
+  prove every output: Output {
+    @allows(:output(output))
+      == (@model.outputs.position(output) is some(number) and labels.has(:output(number)))
+  }
+
+  responses
 }
 
 // What has happened since the last restart.
@@ -214,6 +264,8 @@ fn Tester.record(edit self, label: Label) -> Bool {
 }
 
 fn Tester.violation(self, observed: Response<Output>) -> Violation<State, Input, Output> {
+  claim @is_reported_by(result, observed)
+
   Violation {
     observed,
     allowed: @allowed_responses(),
