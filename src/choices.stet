@@ -1,6 +1,5 @@
 // What may happen next, given the states that are still possible.
 
-import graph { Graph }
 import ./explanations { is_possible }
 import ./machine { Edge, Label }
 import ./tracker { Tracker, candidates_are_the_possible_states }
@@ -54,42 +53,11 @@ pub fn may_owe_response(tracker: Tracker) -> Bool {
 
 // The inputs that every possible state takes, at once or after hidden moves.
 pub fn permitted_inputs(tracker: Tracker) -> Set<Size> {
-  // Each state leads to a resting group, and a group's states lead only to each other. So every
-  // state takes an input exactly when every group has a state that takes it at once.
-  var permitted: Set<Size>? = none
-  for group in resting_groups(tracker) {
-    var taken = Set<Size>()
-    for state in group {
-      for id in tracker.machine.outgoing[state] {
-        if tracker.machine.edges[id].label is :input(input) { taken.add(input) }
-      }
-    }
-
-    if edit permitted is some(so_far) { so_far.retain_all(taken) } else { permitted = taken }
-  }
-
-  permitted else panic("some state is always possible")
-}
-
-// The groups of possible states in which hidden moves lead from each to all, and never out.
-fn resting_groups(tracker: Tracker) -> List<List<Size>> {
-  states = Set.of(tracker.candidates.keys())
-  moves = Graph.of(states.keys(), (edit moves, state) => {
-    for id in tracker.machine.outgoing[state] {
-      :hidden = tracker.machine.edges[id].label else continue
-      target = tracker.machine.edges[id].to
-      moves.add(states.position(target) else panic("a hidden move leads to a possible state"))
-    }
-  })
-
-  components = moves.strongly_connected_components()
-  var groups = List<List<Size>>()
-  for component in 0..components.count {
-    members = components.members(component)
-    is_resting =
-      members.all(node => moves.successors(node).all(next => components.labels[next] == component))
-    if is_resting { groups.push(members.map(node => states.key_at(node))) }
-  }
-
-  groups
+  // Each possible state drifts to an anchor, which is then possible too, and takes all that it
+  // does.
+  machine = tracker.machine
+  anchors = tracker.candidates.keys().filter(state => machine.is_anchor[state])
+  var permitted = machine.inputs_taken(anchors[0])
+  for at in 1..anchors.size { permitted.retain_all(machine.inputs_taken(anchors[at])) }
+  permitted
 }

@@ -2,6 +2,8 @@
 //
 // Silence and restarts are edges like any other, so that one rule follows every kind of event.
 
+part drift
+
 pub type Label = hidden | input(Size) | output(Size) | silence | restart
 pub data Edge { from: Size, label: Label, to: Size }
 
@@ -10,6 +12,8 @@ pub type Machine {
   pub readonly edges: List<Edge>,
   // For each state, the positions of the edges that leave it.
   pub readonly outgoing: List<List<Size>>,
+  // Hidden moves lead from each state to an anchor, or it's one itself.
+  pub readonly is_anchor: List<Bool>,
 }
   claim @outgoing.size > 0 and fits(@edges, @outgoing.size)
   claim is_index(@outgoing, @edges)
@@ -87,7 +91,8 @@ pub fn Machine.new(transitions: [Edge], is_excused: [Bool]) -> Machine {
 
   var outgoing = List.filled(owes.size, List<Size>())
   for id, edge in edges { outgoing[edge.from].push(id) }
-  Machine { edges, outgoing }
+  is_anchor = anchors(edges, owes.size)
+  Machine { edges, outgoing, is_anchor }
 }
 
 fn owing_states(transitions: [Edge], is_excused: [Bool]) -> List<Bool> {
@@ -95,29 +100,17 @@ fn owing_states(transitions: [Edge], is_excused: [Bool]) -> List<Bool> {
   claim result.size == is_excused.size
   claim every state, owes in result { owes == owes_response(transitions, is_excused, state) }
 
-  var hidden_sources = List.filled(is_excused.size, List<Size>()), pending = List<Size>()
+  sources = hidden_sources(transitions, is_excused.size)
+  var pending = List<Size>()
   for at, edge in transitions {
     invariant every id in 0..at {
       if transitions[id].label is :output(_) { pending.has(transitions[id].from) }
-    }
-
-    invariant every id in 0..at {
-      if transitions[id].label is :hidden {
-        hidden_sources[transitions[id].to].has(transitions[id].from)
-      }
-    }
-
-    invariant every to, sources in hidden_sources {
-      every from in sources {
-        from < is_excused.size and moves_unseen(transitions, from, to)
-      }
     }
 
     prove if edge.label is :output(_) and not is_excused[edge.from] {
       leads_to_output(transitions, is_excused, edge.from, :output(at))
     }
 
-    if edge.label is :hidden { hidden_sources[edge.to].push(edge.from) }
     if edge.label is :output(_) { pending.push(edge.from) }
   }
 
@@ -139,14 +132,14 @@ fn owing_states(transitions: [Edge], is_excused: [Bool]) -> List<Bool> {
     }
 
     if owes[state] or is_excused[state] { continue }
-    prove every from in hidden_sources[state] {
+    prove every from in sources[state] {
       is_excused[from] or owes_response(transitions, is_excused, from)
     } by {
       debt_passes_back(transitions, is_excused, from, state)
     }
 
     owes[state] = true
-    pending.extend(hidden_sources[state])
+    pending.extend(sources[state])
   }
 
   prove every state in 0..owes.size {

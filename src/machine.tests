@@ -1,3 +1,5 @@
+import graph
+
 fn edge(from: Size, label: Label, to: Size) -> Edge { Edge { from, label, to } }
 
 fn silent_states(transitions: [Edge], is_excused: [Bool]) -> List<Size> {
@@ -24,4 +26,17 @@ test "every state has a restart, after the model's own transitions" {
   machine = Machine.new([edge(0, :output(0), 1)], [false; 2])
   expect machine.outgoing[0].map(id => machine.edges[id].label) == [:output(0), :restart]
   expect machine.outgoing[1].map(id => machine.edges[id].to) == [1, 0]
+}
+
+type Small = Size where it < 6
+
+// More anchors would permit the same inputs, but each would cost a search in every step.
+test "there's one anchor in each resting group, and none elsewhere" (moves: List<(Small, Small)>) {
+  edges = moves.map(((from, to)) => edge(from, :hidden, to))
+  machine = Machine.new(edges, [false; 6])
+  states: List<Size> = [0, 1, 2, 3, 4, 5]
+  for group in graph.strongly_connected_components(states, edges.map(e => (e.from, e.to))) {
+    is_resting = edges.all(e => group.has(e.to) or not group.has(e.from))
+    expect group.count(state => machine.is_anchor[state]) == Int(is_resting)
+  }
 }
