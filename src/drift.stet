@@ -2,12 +2,75 @@
 
 part of machine
 
-// The inputs that a state takes, at once or after hidden moves.
+// The positions of some hidden moves, with the first outermost.
+pub spec type Moves = stay | move(Int, Moves)
+
+pub spec fn leads_unseen(edges: [Edge], from: Int, moves: Moves, to: Int) -> Bool {
+  match moves {
+    :stay => from == to
+    :move(id, rest) => 0 <= id < edges.size
+      and edges[id].from == from
+      and edges[id].label is :hidden
+      and leads_unseen(edges, edges[id].to, rest, to)
+  }
+}
+
+// Hidden moves lead from one state to the other, or they're the same.
+pub spec fn drifts_to(edges: [Edge], from: Int, to: Int) -> Bool {
+  any moves: Moves { leads_unseen(edges, from, moves, to) }
+}
+
+// The state takes the input, at once or after hidden moves.
+pub spec fn takes_input(edges: [Edge], state: Int, input: Size) -> Bool {
+  any edge in edges {
+    edge.label == :input(input) and drifts_to(edges, state, edge.from)
+  }
+}
+
+pub spec fn anchors_every_state(edges: [Edge], is_anchor: [Bool]) -> Bool {
+  every state in 0..is_anchor.size {
+    any anchor in 0..is_anchor.size { is_anchor[anchor] and drifts_to(edges, state, anchor) }
+  }
+}
+
 pub fn Machine.inputs_taken(self, state: Size) -> Set<Size> {
+  require state < @outgoing.size
+  claim every input: Size { result.has(input) == takes_input(@edges, state, input) }
+
+  proof drifts_to_itself(@edges, state)
   var reached = Set.of([state]), inputs = Set<Size>(), done = 0
   while done < reached.size {
-    for id in @outgoing[reached.key_at(done)] {
+    invariant 0 <= done <= reached.size and reached.has(state)
+    invariant every other in reached { other < @outgoing.size and drifts_to(@edges, state, other) }
+    invariant every input in inputs { takes_input(@edges, state, input) }
+    invariant every at in 0..done {
+      every id in @outgoing[reached.key_at(at)] { is_noted(@edges[id], reached, inputs) }
+    }
+
+    from = reached.key_at(done)
+    for position, id in @outgoing[from] {
+      invariant done < reached.size and reached.key_at(done) == from and reached.has(state)
+      invariant every other in reached {
+        other < @outgoing.size and drifts_to(@edges, state, other)
+      }
+
+      invariant every input in inputs { takes_input(@edges, state, input) }
+      invariant every at in 0..done {
+        every earlier in @outgoing[reached.key_at(at)] {
+          is_noted(@edges[earlier], reached, inputs)
+        }
+      }
+
+      invariant every earlier in @outgoing[from][..position] {
+        is_noted(@edges[earlier], reached, inputs)
+      }
+
       edge = @edges[id]
+      prove if edge.label is :hidden { drifts_to(@edges, state, edge.to) } by {
+        a_move_is_a_drift(@edges, from, edge.to)
+        drifts_join(@edges, state, from, edge.to)
+      }
+
       if edge.label is :hidden { reached.add(edge.to) }
       if edge.label is :input(input) { inputs.add(input) }
     }
@@ -15,39 +78,129 @@ pub fn Machine.inputs_taken(self, state: Size) -> Set<Size> {
     done += 1
   }
 
+  prove every edge in @edges {
+    if reached.has(edge.from) { is_noted(edge, reached, inputs) }
+  }
+
+  proof drift_stays_inside(@edges, reached.keys(), state)
   inputs
+}
+
+spec fn is_noted(edge: Edge, reached: Set<Size>, inputs: Set<Size>) -> Bool {
+  match edge.label {
+    :hidden => reached.has(edge.to)
+    :input(input) => inputs.has(input)
+    else => true
+  }
 }
 
 // Marks one state in each resting group, in which hidden moves lead from each state to all, and
 // never out.
 fn anchors(edges: [Edge], state_count: Size) -> List<Bool> {
   proved require fits(edges, state_count)
+  claim result.size == state_count and anchors_every_state(edges, result)
 
   sources = hidden_sources(edges, state_count)
+  states = List.filled_by(state_count, state => Size(state))
 
   // No pick drifts to an earlier one. So if they're tried again from the last, all that drift to
   // another are left out.
-  picks = destinations(sources, List.filled_by(state_count, state => Size(state)))
+  picks = destinations(sources, states, proof_only(edges)).reversed()
+  kept = destinations(sources, picks, proof_only(edges))
+  prove every state in states {
+    every pick in picks {
+      every anchor in kept {
+        if drifts_to(edges, state, pick) and drifts_to(edges, pick, anchor) {
+          drifts_to(edges, state, anchor)
+        }
+      }
+    }
+  } by {
+    drifts_join(edges, state, pick, anchor)
+  }
+
+  prove every state in states { drifts_to_any(edges, state, picks) }
+  prove every state in states { drifts_to_any(edges, state, kept) }
+  prove every state in 0..state_count {
+    states[state] == state and drifts_to_any(edges, state, kept)
+  }
+
   var is_anchor = List.filled(state_count, false)
-  for state in destinations(sources, picks.reversed()) { is_anchor[state] = true }
+  for at, state in kept {
+    invariant every done in kept[..at] { is_anchor[done] }
+
+    is_anchor[state] = true
+  }
+
   is_anchor
 }
 
+spec fn drifts_to_any(edges: [Edge], from: Int, states: [Size]) -> Bool {
+  any to in states { drifts_to(edges, from, to) }
+}
+
 // Picks each of the states in turn, unless it drifts to one that's been picked.
-fn destinations(sources: [List<Size>], states: [Size]) -> List<Size> {
+fn destinations(sources: [List<Size>], states: [Size], edges: ProofOnly<List<Edge>>) -> List<Size> {
+  proved require are_sources(edges, sources) and every state in states { state < sources.size }
+  claim every pick in result { pick < sources.size }
+  claim every state in states { drifts_to_any(edges, state, result) }
+
   var picks = List<Size>(), is_settled = List.filled(sources.size, false)
-  for state in states {
+  for at, state in states {
+    invariant every done in states[..at] { is_settled[done] }
+    invariant every other in 0..sources.size {
+      if is_settled[other] { drifts_to_any(edges, other, picks) }
+    }
+
     if is_settled[state] { continue }
     picks.push(state)
-    var pending: List<Size> = [state]
-    while pending.pop() is some(next) {
-      if is_settled[next] { continue }
-      is_settled[next] = true
-      pending.extend(sources[next])
-    }
+    settle(sources, state, edit is_settled, edges)
   }
 
   picks
+}
+
+// Marks a state, and those that drift to it by way of states that aren't marked yet.
+fn settle(
+  sources: [List<Size>],
+  state: Size,
+  edit is_settled: [Bool],
+  edges: ProofOnly<List<Edge>>,
+) {
+  proved require are_sources(edges, sources)
+    and state < sources.size
+    and is_settled.size == sources.size
+  claim is_settled[state]
+  claim every other, was_settled in old is_settled {
+    if was_settled {
+      is_settled[other]
+    } else if is_settled[other] {
+      drifts_to(edges, other, state)
+    }
+  }
+
+  proof drifts_to_itself(edges, state)
+  var pending: List<Size> = [state]
+  while pending.pop() is some(next) {
+    invariant is_settled[state] or pending.has(state)
+    invariant every other in pending { other < sources.size and drifts_to(edges, other, state) }
+    invariant every other, was_settled in old is_settled {
+      if was_settled {
+        is_settled[other]
+      } else if is_settled[other] {
+        drifts_to(edges, other, state)
+      }
+    }
+
+    if is_settled[next] { continue }
+    prove every from in sources[next] { drifts_to(edges, from, state) } by {
+      a_move_is_a_drift(edges, from, next)
+      drifts_join(edges, from, next, state)
+    }
+
+    is_settled[next] = true
+    pending.extend(sources[next])
+  }
 }
 
 // For each state, the states that have a hidden move to it.

@@ -2,7 +2,7 @@
 //
 // Silence and restarts are edges like any other, so that one rule follows every kind of event.
 
-part drift
+part drift, drift_proofs
 
 pub type Label = hidden | input(Size) | output(Size) | silence | restart
 pub data Edge { from: Size, label: Label, to: Size }
@@ -12,11 +12,12 @@ pub type Machine {
   pub readonly edges: List<Edge>,
   // For each state, the positions of the edges that leave it.
   pub readonly outgoing: List<List<Size>>,
-  // Hidden moves lead from each state to an anchor, or it's one itself.
+  // Which states are enough to ask, to find the inputs that are safe to send.
   pub readonly is_anchor: List<Bool>,
 }
   claim @outgoing.size > 0 and fits(@edges, @outgoing.size)
   claim is_index(@outgoing, @edges)
+  claim @is_anchor.size == @outgoing.size and anchors_every_state(@edges, @is_anchor)
 
 pub spec fn fits(edges: [Edge], state_count: Int) -> Bool {
   every edge in edges { edge.from < state_count and edge.to < state_count }
