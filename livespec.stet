@@ -25,7 +25,9 @@ pub type Tester<State: Key + Copy + Owned, Input: Key + Copy + Owned, Output: Ke
 }
   claim @tracker.machine.is_built_from(@model.edges.keys(), @model.excuses())
   claim every label in @tracker.history { @model.can_observe(label) }
-  claim every method { identical(@model, old @model) }
+  claim every method {
+    identical(@model, old @model) and @guide.interrupts == old @guide.interrupts
+  }
 
 // The state with this number is consistent with the whole history.
 spec fn Tester.may_be_in(self, state: Int) -> Bool {
@@ -46,6 +48,17 @@ spec fn Tester.allows(self, response: Response<Output>) -> Bool {
     :silence => any state in 0..@model.states.size {
       @may_be_in(state) and not owes_response(@model.edges.keys(), @model.excuses(), state)
     }
+  }
+}
+
+// Every possible state takes the input, at once or after hidden moves.
+spec fn Tester.permits(self, input: Input) -> Bool {
+  @model.inputs.position(input) is some(number) and choices.is_permitted(@tracker, number)
+}
+
+spec fn Tester.may_be_owed_response(self) -> Bool {
+  any state in 0..@model.states.size {
+    @may_be_in(state) and owes_response(@model.edges.keys(), @model.excuses(), state)
   }
 }
 
@@ -90,6 +103,7 @@ pub fn Tester.new(
   interrupts: Bool = true,
 ) -> Tester<State, Input, Output> {
   claim identical(result.model, old model) and result.tracker.history.is_empty()
+  claim result.guide.interrupts == interrupts
 
   tracker = Tracker.new(model.machine())
   guide = Guide.new(tracker.machine, seed, interrupts)
@@ -99,7 +113,16 @@ pub fn Tester.new(
 // Suggests a step toward a transition that isn't definitely covered, or a random one if none can be
 // reached. It's only advice: record whatever really happens.
 pub fn Tester.next_step(edit self) -> Step<Input> {
+  spec was_silent = (old @tracker).history.last() == :silence
+
   claim identical(@tracker, old @tracker)
+  claim if result is :send(input) { @permits(input) }
+  claim if result is :send(_) and not @guide.interrupts and @may_be_owed_response() { was_silent }
+  claim if result is :stop {
+    was_silent
+      and (every input: Input { not @permits(input) })
+      and every output: Output { not @allows(:output(output)) }
+  }
 
   match @guide.advise(@tracker) {
     :send(input) => :send(@model.inputs.key_at(input))
@@ -110,6 +133,12 @@ pub fn Tester.next_step(edit self) -> Step<Input> {
 
 // Records that the component was sent an input, which has to be one of `permitted_inputs()`.
 pub fn Tester.record_input(edit self, input: Input) fails ForbiddenInput<Input> {
+  claim succeeds == (old self).permits(input)
+  claim if fails refusal {
+    refusal.input == input
+      and every other: Input { refusal.permitted.has(other) == @permits(other) }
+  }
+
   claim if fails { identical(self, old self) } else { @has_recorded(old self, :input(input)) }
 
   if @model.inputs.position(input) is some(number)
@@ -161,6 +190,8 @@ pub fn Tester.possible_states(self) -> List<State> {
 
 // The inputs that every possible state takes, at once or after hidden moves.
 pub fn Tester.permitted_inputs(self) -> List<Input> {
+  claim every input: Input { result.has(input) == @permits(input) }
+
   choices.permitted_inputs(@tracker).keys().sorted().map(input => @model.inputs.key_at(input))
 }
 
@@ -250,7 +281,7 @@ pub fn Tester.summary(self) -> Summary<State, Input, Output> {
 }
 
 fn Tester.record_permitted_input(edit self, number: Size) {
-  proved require number < @model.inputs.size
+  proved require number < @model.inputs.size and choices.is_permitted(@tracker, number)
 
   if not @record(:input(number)) { panic("a possible state takes a permitted input") }
 }

@@ -1,8 +1,8 @@
 // What may happen next, given the states that are still possible.
 
 import ./explanations { is_possible }
-import ./machine { Edge, Label }
-import ./tracker { Tracker, candidates_are_the_possible_states }
+import ./machine { Edge, Label, drift_stays_inside, drifts_join, drifts_to, takes_input }
+import ./tracker { Tracker, candidates_are_the_possible_states, hidden_moves_lead_to_candidates }
 
 // The outputs that the tracker would accept, in order, and then silence if it would accept that.
 pub fn allowed_responses(tracker: Tracker) -> List<Label> {
@@ -43,21 +43,83 @@ fn open_labels(tracker: Tracker) -> Set<Label> {
   labels
 }
 
-// Whether any possible state owes a response.
+// Some possible state owes a response, which is why it has no edge for a silence.
+pub spec fn is_in_debt(tracker: Tracker) -> Bool {
+  any state: Size {
+    is_possible(tracker.machine.edges, tracker.history, state)
+      and not tracker.machine.edges.any(edge => edge.from == state and edge.label is :silence)
+  }
+}
+
 pub fn may_owe_response(tracker: Tracker) -> Bool {
+  claim result == is_in_debt(tracker)
+
+  proof candidates_are_the_possible_states(tracker)
   machine = tracker.machine
   tracker.candidates.any(
     (state, _) => not machine.outgoing[state].any(id => machine.edges[id].label is :silence)
   )
 }
 
-// The inputs that every possible state takes, at once or after hidden moves.
+// Every state that's consistent with the whole history takes the input.
+pub spec fn is_permitted(tracker: Tracker, input: Size) -> Bool {
+  every state: Size {
+    if is_possible(tracker.machine.edges, tracker.history, state) {
+      takes_input(tracker.machine.edges, state, input)
+    }
+  }
+}
+
 pub fn permitted_inputs(tracker: Tracker) -> Set<Size> {
-  // Each possible state drifts to an anchor, which is then possible too, and takes all that it
-  // does.
+  claim every input: Size { result.has(input) == is_permitted(tracker, input) }
+
   machine = tracker.machine
   anchors = tracker.candidates.keys().filter(state => machine.is_anchor[state])
   var permitted = machine.inputs_taken(anchors[0])
-  for at in 1..anchors.size { permitted.retain_all(machine.inputs_taken(anchors[at])) }
+  for at in 1..anchors.size {
+    invariant every input: Size {
+      permitted.has(input)
+        == every anchor in anchors[..at] { takes_input(machine.edges, anchor, input) }
+    }
+
+    permitted.retain_all(machine.inputs_taken(anchors[at]))
+  }
+
+  proof candidates_are_the_possible_states(tracker)
+  prove every input: Size {
+    if permitted.has(input) { is_permitted(tracker, input) }
+  } by {
+    anchors_speak_for_all(tracker, input)
+  }
+
   permitted
+}
+
+// Each possible state drifts to an anchor, which is then possible too, and takes all that it does.
+proof fn anchors_speak_for_all(tracker: Tracker, input: Size) {
+  spec edges = tracker.machine.edges
+
+  require every state, _ in tracker.candidates {
+    if tracker.machine.is_anchor[state] { takes_input(edges, state, input) }
+  }
+
+  claim is_permitted(tracker, input)
+
+  candidates_are_the_possible_states(tracker)
+  hidden_moves_lead_to_candidates(tracker)
+  prove every state, _ in tracker.candidates {
+    every anchor in 0..tracker.machine.is_anchor.size {
+      if tracker.machine.is_anchor[anchor] and drifts_to(edges, state, anchor) {
+        takes_input(edges, state, input)
+      }
+    }
+  } by {
+    drift_stays_inside(edges, tracker.candidates.keys(), state)
+    prove tracker.candidates.has(anchor)
+    prove every edge in edges {
+      if drifts_to(edges, anchor, edge.from) { drifts_to(edges, state, edge.from) }
+    } by {
+      drifts_join(edges, state, anchor, edge.from)
+    }
+  }
 }

@@ -7,6 +7,7 @@
 import graph
 import random
 import ./choices
+import ./explanations { is_possible }
 import ./machine { Label, Machine }
 import ./tracker { Tracker, Usage }
 
@@ -23,7 +24,7 @@ data Setbacks { on_the_way: Size = 0, as_target: Size = 0 }
 
 pub type Guide {
   // Whether an input may be sent while a response may be owed.
-  interrupts: Bool,
+  pub readonly interrupts: Bool,
   rng: random.Rng,
   search: graph.Search,
   setbacks: List<Setbacks>,
@@ -34,8 +35,11 @@ pub type Guide {
   // No target can be reached, which only a restart can change.
   is_exhausted: Bool = false,
 }
+  claim every method { @interrupts == old @interrupts }
 
 pub fn Guide.new(machine: Machine, seed: Int, interrupts: Bool) -> Guide {
+  claim result.interrupts == interrupts
+
   Guide {
     interrupts,
     rng: random.new(seed),
@@ -45,6 +49,20 @@ pub fn Guide.new(machine: Machine, seed: Int, interrupts: Bool) -> Guide {
 }
 
 pub fn Guide.advise(edit self, tracker: Tracker) -> Advice {
+  claim if result is :send(input) { choices.is_permitted(tracker, input) }
+  claim if result is :send(_) and not @interrupts and choices.is_in_debt(tracker) {
+    tracker.history.last() == :silence
+  }
+
+  claim if result is :stop {
+    tracker.history.last() == :silence
+      and (every input: Size { not choices.is_permitted(tracker, input) })
+      and every edge in tracker.machine.edges {
+        edge.label is not :output(_)
+          or not is_possible(tracker.machine.edges, tracker.history, edge.from)
+      }
+  }
+
   was_silent = tracker.history.last() == :silence
   if not @interrupts and not was_silent and choices.may_owe_response(tracker) { return :listen }
 

@@ -74,6 +74,28 @@ pub proof fn candidates_are_the_possible_states(tracker: Tracker) {
   }
 }
 
+pub proof fn hidden_moves_lead_to_candidates(tracker: Tracker) {
+  spec edges = tracker.machine.edges
+
+  claim every edge in edges {
+    if edge.label is :hidden and tracker.candidates.has(edge.from) {
+      tracker.candidates.has(edge.to)
+    }
+  }
+
+  prove every id, edge in edges {
+    every path: Path {
+      if edge.label is :hidden
+          and explains(edges, tracker.history, path)
+          and end_of(edges, path) == edge.from {
+        tracker.candidates.has(edge.to)
+      }
+    }
+  } by {
+    one_more_step(edges, tracker.history, path, id)
+  }
+}
+
 // The usage of all the explanations, wherever they end.
 pub fn Tracker.usage(self) -> Usage {
   claim every id: Int {
