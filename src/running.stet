@@ -25,6 +25,11 @@ pub fn Tester.run<State, Input, Output, C: Component<Input, Output>>(
   steps: Size,
   patience: Duration,
 ) -> Summary<State, Input, Output> fails Violation<State, Input, Output> | C.Failure {
+  claim if succeeds { result == @summary() }
+  claim if fails Violation(violation) {
+    not @allows(violation.observed) and @is_reported_by(violation, violation.observed)
+  }
+
   for step in 1..=steps {
     // The last step listens, so that no input is left with its response unchecked.
     match if step == steps { Advice.listen } else { @guide.advise(@tracker) } {
@@ -32,8 +37,7 @@ pub fn Tester.run<State, Input, Output, C: Component<Input, Output>>(
       :send(input) => if component.receive(0s) is some(output) {
         @record_output(output)
       } else {
-        component.send(@model.inputs.key_at(input))
-        @record_permitted_input(input)
+        @send(edit component, input)
       }
       :listen => if component.receive(patience) is some(output) {
         @record_output(output)
@@ -45,4 +49,21 @@ pub fn Tester.run<State, Input, Output, C: Component<Input, Output>>(
   }
 
   @summary()
+}
+
+// Every input of a run is sent from here, so that each is proved to be permitted.
+fn Tester.send<State, Input, Output, C: Component<Input, Output>>(
+  edit self,
+  edit component: C,
+  number: Size,
+) fails C.Failure {
+  proved require choices.is_permitted(@tracker, number)
+  claim if fails {
+    identical(self, old self)
+  } else {
+    @tracker.history == old @tracker.history + [:input(number)]
+  }
+
+  component.send(@model.inputs.key_at(number))
+  @record_permitted_input(number)
 }
