@@ -104,6 +104,7 @@ pub fn Tester.new(
 ) -> Tester<State, Input, Output> {
   claim identical(result.model, old model) and result.tracker.history.is_empty()
   claim result.guide.interrupts == interrupts
+  claim terminates
 
   tracker = Tracker.new(model.machine())
   guide = Guide.new(tracker.machine, seed, interrupts)
@@ -140,6 +141,7 @@ pub fn Tester.record_input(edit self, input: Input) fails ForbiddenInput<Input> 
   }
 
   claim if fails { identical(self, old self) } else { @has_recorded(old self, :input(input)) }
+  claim terminates
 
   if @model.inputs.position(input) is some(number)
       and choices.permitted_inputs(@tracker).has(number) {
@@ -154,6 +156,7 @@ pub fn Tester.record_output(edit self, output: Output) fails Violation<State, In
   claim succeeds == (old self).allows(:output(output))
   claim if fails violation { @is_reported_by(violation, :output(output)) }
   claim if fails { identical(self, old self) } else { @has_recorded(old self, :output(output)) }
+  claim terminates
 
   number = @model.outputs.position(output) else fail @violation(:output(output))
   if not @record(:output(number)) { fail @violation(:output(output)) }
@@ -168,6 +171,7 @@ pub fn Tester.record_silence(edit self) fails Violation<State, Input, Output> {
   claim succeeds == (old self).allows(:silence)
   claim if fails violation { @is_reported_by(violation, :silence) }
   claim if fails { identical(self, old self) } else { @has_recorded(old self, :silence) }
+  claim terminates
 
   if not @record(:silence) { fail @violation(:silence) }
 }
@@ -175,6 +179,7 @@ pub fn Tester.record_silence(edit self) fails Violation<State, Input, Output> {
 // Records that the component was put back in its starting state. What's been covered stays covered.
 pub fn Tester.record_restart(edit self) {
   claim @tracker.history == old @tracker.history + [:restart] and @history().is_empty()
+  claim terminates
 
   if not @record(:restart) { panic("every state has a restart") }
 }

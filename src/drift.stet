@@ -47,6 +47,9 @@ pub fn Machine.inputs_taken(self, state: Size) -> Set<Size> {
       every id in @outgoing[reached.key_at(at)] { is_noted(@edges[id], reached, inputs) }
     }
 
+    invariant reached.size <= @outgoing.size
+    decreases @outgoing.size - done
+
     from = reached.key_at(done)
     for position, id in @outgoing[from] {
       invariant done < reached.size and reached.key_at(done) == from and reached.has(state)
@@ -75,6 +78,7 @@ pub fn Machine.inputs_taken(self, state: Size) -> Set<Size> {
       if edge.label is :input(input) { inputs.add(input) }
     }
 
+    proof pigeonhole_in_range(reached.keys(), other => other, 0, @outgoing.size)
     done += 1
   }
 
@@ -191,6 +195,8 @@ fn settle(
         drifts_to(edges, other, state)
       }
     }
+
+    decreases (is_settled.count(is_marked => not is_marked), pending.size)
 
     if is_settled[next] { continue }
     prove every from in sources[next] { drifts_to(edges, from, state) } by {

@@ -132,6 +132,8 @@ fn owing_states(transitions: [Edge], is_excused: [Bool]) -> List<Bool> {
       }
     }
 
+    decreases (owes.count(is_known => not is_known), pending.size)
+
     if owes[state] or is_excused[state] { continue }
     prove every from in sources[state] {
       is_excused[from] or owes_response(transitions, is_excused, from)

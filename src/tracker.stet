@@ -4,7 +4,7 @@
 // endlessly many, so for each state the tracker only keeps which edges all of the explanations that
 // end there use, and which any of them uses.
 
-part tracker_proofs
+part tracker_proofs, tracker_ending
 
 import bitset { BitSet }
 import ./explanations { Path, can_end, end_of, explains, is_possible, takes_edge }
@@ -179,6 +179,7 @@ fn follow_hidden_moves(
   proved require invents_nothing(machine, history, candidates)
   claim invents_nothing(machine, history, candidates) and only_grew(old candidates, candidates)
   claim are_followed(machine.edges, candidates, :hidden, candidates)
+  claim terminates
 
   var pending = candidates.keys()
   while not pending.is_empty() {
@@ -192,12 +193,16 @@ fn follow_hidden_moves(
       }
     }
 
+    decreases (room_to_grow(machine, candidates), pending.size)
+
+    spec before = candidates
     var changed = Set<Size>()
     for at, state in pending {
+      invariant only_grew(before, candidates)
       invariant invents_nothing(machine, history, candidates)
         and only_grew(old candidates, candidates)
       invariant every other in pending { candidates.has(other) }
-      invariant every other in changed { candidates.has(other) }
+      invariant every other in changed { has_grown(before, candidates, other) }
       invariant every other: Size {
         if candidates.has(other) {
           changed.has(other)
@@ -210,6 +215,7 @@ fn follow_hidden_moves(
       changed.extend(follow_edges(machine, state, usage, :hidden, edit candidates, history))
     }
 
+    proof growth_takes_room(machine, history, before, candidates)
     pending = changed.keys()
   }
 }
@@ -227,7 +233,7 @@ fn follow_edges(
   proved require invents_nothing(machine, history_after(history, label), next)
   claim invents_nothing(machine, history_after(history, label), next) and only_grew(old next, next)
   claim is_followed(machine.edges, state, usage, label, next)
-  claim every other in result { next.has(other) }
+  claim every other in result { has_grown(old next, next, other) }
   claim every other: Size {
     result.has(other) or identical(next.get(other), (old next).get(other))
   }

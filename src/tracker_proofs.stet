@@ -72,8 +72,15 @@ spec fn misses_nothing(edges: [Edge], history: [Label], candidates: Candidates) 
   }
 }
 
+spec fn is_within(usage: Usage, edge_count: Int) -> Bool {
+  every id: Int {
+    if usage.always.has(id) or usage.sometimes.has(id) { 0 <= id < edge_count }
+  }
+}
+
 spec fn is_real(edges: [Edge], history: [Label], state: Int, usage: Usage) -> Bool {
   is_possible(edges, history, state)
+    and is_within(usage, edges.size)
     and (every id: Int {
       usage.always.has(id) or can_end(edges, history, state, id, false)
     })
