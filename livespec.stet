@@ -179,8 +179,13 @@ pub fn Tester.record_silence(edit self) fails Violation<State, Input, Output> {
 // Records that the component was put back in its starting state. What's been covered stays covered.
 pub fn Tester.record_restart(edit self) {
   claim @tracker.history == old @tracker.history + [:restart] and @history().is_empty()
+  claim never panics except [Guide.follow, guide.is_target, guide.Route.next_visible, Guide.give_up]
   claim terminates
 
+  proof candidates_are_the_possible_states(@tracker)
+  spec state = @tracker.candidates.keys()[0]
+  prove @may_be_in(state) and state < @tracker.machine.outgoing.size
+  prove @tracker.machine.edges.has(Edge { from: state, label: :restart, to: 0 })
   if not @record(:restart) { panic("every state has a restart") }
 }
 
@@ -256,6 +261,22 @@ pub fn Tester.summary(self) -> Summary<State, Input, Output> {
     }
   }
 
+  claim every transition in result.possible {
+    any id in 0..transitions.size {
+      transitions[id] == transition
+        and (any path: Path { @is_explained_by(path) and takes_edge(path, id) })
+        and any path: Path { @is_explained_by(path) and not takes_edge(path, id) }
+    }
+  }
+
+  claim every transition in result.untested {
+    any id in 0..transitions.size {
+      transitions[id] == transition and every path: Path {
+        if @is_explained_by(path) { not takes_edge(path, id) }
+      }
+    }
+  }
+
   claim every id, transition in transitions {
     if every path: Path {
       if @is_explained_by(path) { takes_edge(path, id) }
@@ -287,7 +308,9 @@ pub fn Tester.summary(self) -> Summary<State, Input, Output> {
 
 fn Tester.record_permitted_input(edit self, number: Size) {
   proved require number < @model.inputs.size and choices.is_permitted(@tracker, number)
+  claim never panics except [Guide.follow, guide.is_target, guide.Route.next_visible, Guide.give_up]
 
+  proof choices.permitted_input_has_an_edge(@tracker, number)
   if not @record(:input(number)) { panic("a possible state takes a permitted input") }
 }
 

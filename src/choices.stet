@@ -123,3 +123,20 @@ proof fn anchors_speak_for_all(tracker: Tracker, input: Size) {
     }
   }
 }
+
+// So the tracker accepts every input that's permitted.
+pub proof fn permitted_input_has_an_edge(tracker: Tracker, input: Size) {
+  spec edges = tracker.machine.edges
+
+  require is_permitted(tracker, input)
+
+  claim any edge in edges {
+    edge.label == :input(input) and is_possible(edges, tracker.history, edge.from)
+  }
+
+  candidates_are_the_possible_states(tracker)
+  hidden_moves_lead_to_candidates(tracker)
+  state = tracker.candidates.keys()[0]
+  prove takes_input(edges, state, input)
+  drift_stays_inside(edges, tracker.candidates.keys(), state)
+}
