@@ -182,9 +182,7 @@ pub fn Tester.record_restart(edit self) {
   claim never panics except [Guide.follow, guide.is_target, guide.Route.next_visible, Guide.give_up]
   claim terminates
 
-  proof candidates_are_the_possible_states(@tracker)
   spec state = @tracker.candidates.keys()[0]
-  prove @may_be_in(state) and state < @tracker.machine.outgoing.size
   prove @tracker.machine.edges.has(Edge { from: state, label: :restart, to: 0 })
   if not @record(:restart) { panic("every state has a restart") }
 }

@@ -54,7 +54,6 @@ pub spec fn is_in_debt(tracker: Tracker) -> Bool {
 pub fn may_owe_response(tracker: Tracker) -> Bool {
   claim result == is_in_debt(tracker)
 
-  proof candidates_are_the_possible_states(tracker)
   machine = tracker.machine
   tracker.candidates.any(
     (state, _) => not machine.outgoing[state].any(id => machine.edges[id].label is :silence)
@@ -70,6 +69,7 @@ pub spec fn is_permitted(tracker: Tracker, input: Size) -> Bool {
   }
 }
 
+// The inputs that every possible state takes, at once or after hidden moves.
 pub fn permitted_inputs(tracker: Tracker) -> Set<Size> {
   claim every input: Size { result.has(input) == is_permitted(tracker, input) }
 
@@ -105,7 +105,6 @@ proof fn anchors_speak_for_all(tracker: Tracker, input: Size) {
 
   claim is_permitted(tracker, input)
 
-  candidates_are_the_possible_states(tracker)
   hidden_moves_lead_to_candidates(tracker)
   prove every state, _ in tracker.candidates {
     every anchor in 0..tracker.machine.is_anchor.size {
@@ -134,9 +133,7 @@ pub proof fn permitted_input_has_an_edge(tracker: Tracker, input: Size) {
     edge.label == :input(input) and is_possible(edges, tracker.history, edge.from)
   }
 
-  candidates_are_the_possible_states(tracker)
   hidden_moves_lead_to_candidates(tracker)
   state = tracker.candidates.keys()[0]
-  prove takes_input(edges, state, input)
   drift_stays_inside(edges, tracker.candidates.keys(), state)
 }

@@ -33,6 +33,7 @@ pub spec fn anchors_every_state(edges: [Edge], is_anchor: [Bool]) -> Bool {
   }
 }
 
+// The inputs that a state takes, at once or after hidden moves.
 pub fn Machine.inputs_taken(self, state: Size) -> Set<Size> {
   require state < @outgoing.size
   claim every input: Size { result.has(input) == takes_input(@edges, state, input) }
@@ -90,6 +91,7 @@ pub fn Machine.inputs_taken(self, state: Size) -> Set<Size> {
   inputs
 }
 
+// The search has what this edge adds to it.
 spec fn is_noted(edge: Edge, reached: Set<Size>, inputs: Set<Size>) -> Bool {
   match edge.label {
     :hidden => reached.has(edge.to)
@@ -125,17 +127,9 @@ fn anchors(edges: [Edge], state_count: Size) -> List<Bool> {
 
   prove every state in states { drifts_to_any(edges, state, picks) }
   prove every state in states { drifts_to_any(edges, state, kept) }
-  prove every state in 0..state_count {
-    states[state] == state and drifts_to_any(edges, state, kept)
-  }
 
   var is_anchor = List.filled(state_count, false)
-  for at, state in kept {
-    invariant every done in kept[..at] { is_anchor[done] }
-
-    is_anchor[state] = true
-  }
-
+  for state in kept { is_anchor[state] = true }
   is_anchor
 }
 
@@ -150,8 +144,7 @@ fn destinations(sources: [List<Size>], states: [Size], edges: ProofOnly<List<Edg
   claim every state in states { drifts_to_any(edges, state, result) }
 
   var picks = List<Size>(), is_settled = List.filled(sources.size, false)
-  for at, state in states {
-    invariant every done in states[..at] { is_settled[done] }
+  for state in states {
     invariant every other in 0..sources.size {
       if is_settled[other] { drifts_to_any(edges, other, picks) }
     }
@@ -188,13 +181,6 @@ fn settle(
   while pending.pop() is some(next) {
     invariant is_settled[state] or pending.has(state)
     invariant every other in pending { other < sources.size and drifts_to(edges, other, state) }
-    invariant every other, was_settled in old is_settled {
-      if was_settled {
-        is_settled[other]
-      } else if is_settled[other] {
-        drifts_to(edges, other, state)
-      }
-    }
 
     decreases (is_settled.count(is_marked => not is_marked), pending.size)
 

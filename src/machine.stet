@@ -104,10 +104,6 @@ fn owing_states(transitions: [Edge], is_excused: [Bool]) -> List<Bool> {
   sources = hidden_sources(transitions, is_excused.size)
   var pending = List<Size>()
   for at, edge in transitions {
-    invariant every id in 0..at {
-      if transitions[id].label is :output(_) { pending.has(transitions[id].from) }
-    }
-
     prove if edge.label is :output(_) and not is_excused[edge.from] {
       leads_to_output(transitions, is_excused, edge.from, :output(at))
     }

@@ -73,6 +73,8 @@ proof fn covering_takes_room(edge_count: Size, before: Usage, after: Usage) {
     <= room_in_usage(edge_count, before)
 
   sum_falls(edge_count, id => room_for_edge(before, id), id => room_for_edge(after, id))
+
+  // If the usage has changed, it has done so at one of the machine's edges.
   prove covers(before, after)
     or any id in 0..edge_count { room_for_edge(after, id) < room_for_edge(before, id) }
 }

@@ -165,6 +165,8 @@ proof fn next_allows_for(
   if path is :step(before, id) {
     if edges[id].label is :hidden {
       next_allows_for(edges, history, label, candidates, next, before)
+
+      // A hidden move stays among the new candidates.
       step_allows_for(edges, next, next, before, id)
     } else {
       // This edge is the new event, so the path before it explains the old history.
