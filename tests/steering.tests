@@ -1,6 +1,6 @@
 import livespec { Model, Step, Tester }
 import random
-import ./plain { random_model }
+import ./plain { Move, random_model }
 
 type Subject = Tester<Int, Int, Int>
 
@@ -182,4 +182,63 @@ test "the same seed gives the same choices" (seed: Int) {
 
 test "different seeds give different choices" {
   expect Set.of(List.filled_by(10, first_steps)).size == 10
+}
+
+test "without interrupts, one silence is enough, though a response may be owed later" {
+  var model = Model<Int, Int, Int>.new(0)
+  model.allow_silence(0)
+  model.hidden(0, 1)
+  model.output(1, 0, 0)
+  for state in [0, 1] { model.input(state, 0, 2) }
+  var tester = Tester.new(model, each(0..3), interrupts: false)
+  for _ in 0..20 { take_step(edit tester, tester.next_step(), is_shy: true) }
+  expect tester.summary().possible.any(move => move.action == :input(0))
+}
+
+test "it takes the long way round a response that never comes" {
+  // The shortcut to the far end of the lock is an output that the component never gives.
+  var model = lock(15)
+  model.output(0, 0, 15)
+  model.allow_silence(0)
+  for input in 3..13 { model.input(15, input, 0) }
+  var tester = Tester.new(model, each(0..3))
+  expect steps_to_cover(edit tester, 58, is_shy: true) <= 1500
+}
+
+test "it comes back to a transition that's merely possible" {
+  // Input 9 has two outcomes, which only an output tells apart. Inputs 7 and 8 lead to the same
+  // states, so nothing else draws the tester back there.
+  var model = lock(15)
+  for twin in [-1, -2] {
+    model.input(15, 9, twin)
+    model.input(twin, 0, 0)
+  }
+
+  model.output(-1, 0, 0)
+  model.input(0, 8, -1)
+  model.input(0, 7, -2)
+
+  // It's first taken in a way that hides the outcome.
+  var tester = Tester.new(model, each(0..3))
+  for at in 0..15 { tester.record_input(at % 3) }
+  tester.record_input(9)
+  tester.record_input(0)
+  move = Move { from: 15, action: :input(9), to: -1 }
+  expect tester.summary().possible.has(move)
+
+  for _ in 0..1500 { take_step(edit tester, tester.next_step()) }
+  expect tester.summary().definite.has(move)
+}
+
+test "once everything is covered, it goes on with every input" {
+  var tester = Tester.new(lock(1), each(0..3)), sent = Set<Int>()
+  for _ in 0..50 { take_step(edit tester, tester.next_step()) }
+  expect tester.summary().definite.size == 6
+  for _ in 0..50 {
+    step = tester.next_step()
+    if step is :send(input) { sent.add(input) }
+    take_step(edit tester, step)
+  }
+
+  expect sent == Set.of([0, 1, 2])
 }
