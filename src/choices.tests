@@ -1,6 +1,8 @@
 import ./machine { Machine }
 
-fn tracker_of(transitions: [(Size, Label, Size)]) -> Tracker {
+type State = Size where it < 3
+
+fn tracker_of(transitions: [(State, Label, State)]) -> Tracker {
   edges = transitions.map(((from, label, to)) => Edge { from, label, to })
   Tracker.new(Machine.new(edges, [false; 3]))
 }

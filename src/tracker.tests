@@ -1,6 +1,8 @@
 import ./machine { Edge }
 
-fn tracker_of(transitions: [(Size, Label, Size)]) -> Tracker {
+type State = Size where it < 6
+
+fn tracker_of(transitions: [(State, Label, State)]) -> Tracker {
   edges = transitions.map(((from, label, to)) => Edge { from, label, to })
   Tracker.new(Machine.new(edges, [false; 6]))
 }
