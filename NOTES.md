@@ -22,5 +22,7 @@ The spec leaves these open.
 - An explanation may end with hidden moves, so those that could follow the last event are possibly covered.
 - A history, in a Violation too, goes back to the last restart. The tester never asks for a restart, except by advising `:stop`.
 - The tester aims to listen once in each state that may be silent, to catch stray outputs. Silences aren't in the summary.
+- With `interrupts: false`, one silence frees the next input, even if a hidden move may since have led to a state that owes a response. Otherwise the tester could listen forever.
+- States, inputs and outputs are listed in the order that the model met them, and silence comes last.
 - `run` goes on at random once everything is covered, and its last step always listens.
 - If the component's `send` fails, the input isn't recorded, though it may have arrived. Restart before going on.

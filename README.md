@@ -63,12 +63,35 @@ States, inputs and outputs can be of any types that can be a Map's keys. Outputs
 Each possible state keeps about two bits for each transition and state of the model, and each step copies them. With 120,000 transitions and one possible state, a step takes about 10 µs, or more once the untested transitions are few and far away. With 8,000 transitions and some thousand possible states, it takes about 2 ms.
 
 ## What's proved
-An *explanation* is a path through the model that accounts for everything that was recorded.
-- An output is rejected exactly when no state at the end of an explanation permits it.
-- Silence fails exactly when every such state owes a response.
-- A rejected output or silence changes nothing, and an accepted one is added to the history.
-- A transition is listed as definite exactly when every explanation uses it. Otherwise it's listed as possible if some explanation does, and as untested if none does.
+An *explanation* is a path through the model that accounts for everything that was recorded, and a state is *possible* if one ends there.
 
-These hold for calls that return. The tracking works on numbers that stand for your values, and is proved for any model. The `Tester` methods around it are proved for models of Ints.
+**The model and the history**
+- `input`, `output` and `hidden` add just their transition to `transitions()`, unless it's there already, and `allow_silence` excuses just its state. None of them moves the start, and a Tester never changes its model.
+- A call that's accepted adds just its event to `history()`, and a restart empties it. A call that's refused changes nothing.
 
-The rest is only tested: turning your values into numbers and back, recording inputs and restarts, which inputs are permitted, what a `Violation` lists, the steering and `run`. The tests compare the verdicts with a search through every explanation on random models, and run the tester against components that are correct or faulty. Steering is a heuristic, and doesn't promise to cover all that could be covered.
+**Verdicts**
+- An output is rejected exactly when no possible state permits it.
+- Silence fails exactly when every possible state owes a response.
+- A `Violation` holds what was observed, exactly the responses that would have been accepted, exactly the possible states, and the history. `allowed_responses()` and `possible_states()` are exact too.
+- A transition is listed as definite exactly when every explanation uses it, as untested exactly when none does, and otherwise as possible.
+
+**Inputs and advice**
+- An input is in `permitted_inputs()`, and `record_input` accepts it, exactly when every possible state takes it, at once or after hidden moves. `next_step` advises no other.
+- With `interrupts: false`, it advises no input while a possible state owes a response, unless the last event was a silence.
+- It advises `:stop` only just after a silence, when no input is permitted and no output is allowed.
+- The step of `run` that sends is only given permitted inputs. A `Violation` that `run` raises is a true one, and otherwise its result is `summary()`.
+
+**Ending.** `Tester.new` and the four `record_` methods come to an end, even if hidden moves form loops.
+
+### Where the proofs stop
+- They're about calls that return or fail, and most don't rule out a panic. Some indexes, and the steering's own bookkeeping, are checked at run time.
+- The tracking works on numbers that stand for your values, and is proved for any model. `Model` and `Tester` are proved for Ints and for the demo's types. Your own release proves some of their inner conditions again for your types, which adds some seconds.
+- They go by what was recorded. No claim speaks of the calls that `run` makes to your component.
+- Advice is only proved to be safe. Always advising `:listen` would meet those claims.
+
+### What's only tested
+- **`run`'s dealings with the component:** that it waits for all of the patience, reads a waiting output first, records just what passed, ends at the first failure or violation, and listens last. It's run against components that are correct, faulty, slow or cut off, all in the same process.
+- **Steering:** that it reaches distant transitions, gets round those that never happen, listens in each quiet state and follows its seed. It's a heuristic, and doesn't promise to cover all that could be covered. That `next_step` ends isn't proved.
+- `Model.explore`, the printed reports, the order of the lists other than `transitions()`, `history()` and `possible_states()`, and that some response is always allowed.
+
+The tests also compare the verdicts, the permitted inputs and the coverage with a search through every explanation, on random models.

@@ -69,7 +69,7 @@ fn check_verdict(
 
   if not model.states(history).all(state => model.owes(state)) { allowed.add(:silence) }
   expect tester.permitted_inputs().sorted() == permitted
-  expect Set.of(tester.allowed_responses()) == allowed
+  expect Set.of(tester.allowed_responses()) == allowed and not allowed.is_empty()
 
   match event {
     :input(input) => tester.record_input(input)
