@@ -1,37 +1,7 @@
 import livespec { Component, Model, Tester, Violation }
 import random
+import ./actor { Actor }
 import ./plain { History, Move, PlainModel, random_model }
-
-// Does as a model says, makes its choices at random, and remembers what it really did.
-type Actor { model: PlainModel, rng: random.Rng, state: Int = 0, taken: Set<Move> = Set() }
-
-fn Actor.take_one(edit self, is_open: fn(Move) -> Bool) -> Move? {
-  move = try @rng.choice(@model.moves.filter(move => move.from == @state and is_open(move)))
-  @taken.add(move)
-  @state = move.to
-  move
-}
-
-Actor is Component<Int, Int> {
-  fn send(edit self, input: Int) {
-    loop {
-      move = @take_one(move => move.action == :input(input) or move.action is :hidden) else {
-        panic("state {@state} wasn't ready for {input}")
-      }
-
-      if move.action is not :hidden { return }
-    }
-  }
-
-  fn receive(edit self, patience: Duration) -> Int? {
-    loop {
-      may_be_silent = patience == 0s or not @model.owes(@state)
-      if may_be_silent and @rng.below(2) == 0 { return none }
-      move = try @take_one(move => move.action is not :input(_))
-      if move.action is :output(output) { return output }
-    }
-  }
-}
 
 test "a correct component passes, and its coverage brackets what it really did" (seed: u64) {
   var rng = random.new(seed)

@@ -1,0 +1,55 @@
+// A transition that the component never takes doesn't keep the tester from trying the others.
+
+import livespec { Tester }
+import random
+import ./actor { Actor }
+import ./plain { Move, PlainModel }
+
+// Runs a component that has just the real moves, against a model that has the unused ones too, and
+// returns the real moves that it was never made to take.
+fn untried(real: [Move], unused: [Move], seed: Int) -> List<Move> {
+  // A state that waits for an input may go on waiting, whatever else the model lets it do.
+  excused = real.filter(move => move.action is :input(_)).map(move => move.from)
+  size = 1 + (real.map(move => move.to).max() else 0)
+  described = PlainModel { size, moves: real.list() + unused.list(), excused }
+  var tester = Tester.new(described.built(), seed)
+  var actor = Actor { model: PlainModel { size, moves: real, excused: [] }, rng: random.new(seed) }
+  for _ in 0..40 {
+    _ = tester.run(edit actor, 500, 1s)
+    if actor.taken.size == real.size { break }
+  }
+
+  real.filter(move => not actor.taken.has(move))
+}
+
+// Each of 12 digits has one right input of seven, and a wrong one starts over. Only at the far end,
+// in state 12, do some inputs get a reply.
+fn lock() -> List<Move> {
+  var moves = List<Move>()
+  for at in 0..=12 {
+    for input in 0..7 {
+      if at == 12 and input >= 3 {
+        moves.push(Move { from: at, action: :input(input), to: 10 + input })
+        moves.push(Move { from: 10 + input, action: :output(input), to: 0 })
+      } else {
+        to = if at < 12 and input == at % 3 { at + 1 } else { 0 }
+        moves.push(Move { from: at, action: :input(input), to })
+      }
+    }
+  }
+
+  moves
+}
+
+test "it takes the long way round a hidden move that never happens" {
+  expect untried(lock(), [Move { from: 0, action: :hidden, to: 12 }], each(0..3)) == []
+}
+
+test "it takes the long way round an input that never leads where it may" {
+  expect untried(lock(), [Move { from: 0, action: :input(0), to: 11 }], each(0..3)) == []
+}
+
+test "it takes the long way round responses that never come, though it misses others on the way" {
+  unused = List.filled_by(11, at => Move { from: at, action: :output(0), to: at + 2 })
+  expect untried(lock(), unused, each(0..3)) == []
+}
