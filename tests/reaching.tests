@@ -53,3 +53,42 @@ test "it takes the long way round responses that never come, though it misses ot
   unused = List.filled_by(11, at => Move { from: at, action: :output(0), to: at + 2 })
   expect untried(lock(), unused, each(0..3)) == []
 }
+
+// Each of 12 states answers four inputs, mostly alike. One input leads deeper, and the rest go
+// back.
+fn random_service(edit rng: random.Rng) -> List<Move> {
+  var moves = List<Move>()
+  for at in 0..12 {
+    deeper = rng.below(4)
+    for input in 0..4 {
+      asked = 12 + 4 * at + input
+      to = if input == deeper { (at + 1) % 12 } else { rng.below(at / 3 + 1) }
+      moves.push(Move { from: at, action: :input(input), to: asked })
+      moves.push(Move { from: asked, action: :output(rng.below(3)), to })
+    }
+  }
+
+  moves
+}
+
+// It's a hidden move or an unprompted output where the component waits for an input, or a real
+// move's action with another outcome. So it forbids no input that the component takes.
+fn random_unused(edit rng: random.Rng, real: [Move]) -> Move {
+  inputs = real.filter(move => move.action is :input(_))
+  from = inputs[rng.below(inputs.size)].from
+  to = inputs[rng.below(inputs.size)].from
+  match rng.below(3) {
+    0 => Move { from, action: :hidden, to }
+    1 => Move { from, action: :output(rng.below(3)), to }
+    else => Move { ..real[rng.below(real.size)], to }
+  }
+}
+
+// The seeds are fixed, since steering is a heuristic, and a long enough search would find bad luck.
+test "whatever few moves a model has to spare, each of the component's own is tried" {
+  seed = each(0..60)
+  var rng = random.new(seed)
+  real = if seed % 2 == 0 { lock() } else { random_service(edit rng) }
+  unused = List.filled_by(rng.between(1, 4), _ => random_unused(edit rng, real))
+  expect untried(real, unused, seed) == []
+}
