@@ -1,25 +1,32 @@
 // Chooses what to do next, so as to get to the transitions that haven't been definitely covered.
 //
 // It plans the cheapest route to one, as if the component would make each choice as hoped. A route
-// that comes to nothing makes its edges and its target more costly, so that other routes and other
-// targets get their turn. Nothing here affects a verdict.
+// that comes to nothing makes its target more costly, so that other targets get their turn, and its
+// guesses too, so that other routes do. Nothing here affects a verdict.
 
 import graph
 import random
 import ./choices
 import ./explanations { is_possible }
-import ./machine { Label, Machine }
+import ./machine { Edge, Label, Machine }
 import ./tracker { Tracker, Usage }
 
 // What an edge costs at first. The seed adds less than this to a target, so it only breaks ties.
 const step_cost = 8
+
+// The most that a guess costs once it has let a target down.
+const miss_cost = 16 * step_cost
 
 pub type Advice = send(Size) | listen | stop
 
 // The edges before `done` have gone as planned.
 type Route { edges: List<Size>, target: Size, done: Size = 0, has_waited: Bool = false }
 
-// How many routes that came to nothing went through an edge, and how many were aimed at it.
+// What a route hopes for and can't bring about: that the component is in this one of the possible
+// states, or that it chooses this edge.
+type Guess = start(Size) | edge(Size)
+
+// How many targets have been missed by guessing an edge, and how often it was missed as a target.
 data Setbacks { on_the_way: Size = 0, as_target: Size = 0 }
 
 pub type Guide {
@@ -28,6 +35,9 @@ pub type Guide {
   rng: random.Rng,
   search: graph.Search,
   setbacks: List<Setbacks>,
+  // How often each target has been missed by a route that made each guess. Each has its own counts,
+  // or a hopeless target would go on raising the cost of the only way that works to another.
+  misses: Map<(Size, Guess), Int> = Map(),
   route: Route? = none,
   // How many random steps to take before the next route.
   detour: Size = 0,
@@ -85,7 +95,7 @@ pub fn Guide.advise(edit self, tracker: Tracker) -> Advice {
       }
     }
 
-    @give_up(tracker.machine)
+    @give_up(tracker.machine, tracker.usage())
   }
 
   if may_speak and @rng.below(2) == 0 { return :listen }
@@ -119,8 +129,9 @@ pub fn Guide.follow(edit self, tracker: Tracker, label: Label) {
     return  // Something else came first, but the input can still be sent.
   }
 
-  if is_target(tracker.machine, tracker.usage(), route.target) {
-    @give_up(tracker.machine)
+  usage = tracker.usage()
+  if is_target(tracker.machine, usage, route.target) {
+    @give_up(tracker.machine, usage)
   } else {
     @route = none
   }
@@ -135,30 +146,44 @@ fn is_target(machine: Machine, usage: Usage, id: Size) -> Bool {
   }
 }
 
-// Searches from all the possible states for an extra node, to which every target leads.
+// Picks the cheapest target. One miss may be bad luck, but after two, its own decide the way there.
 fn Guide.plan(edit self, tracker: Tracker) -> Route? {
-  machine = tracker.machine
   usage = tracker.usage()
+  var edges = try @cheapest_path(tracker, usage, retry: none)
+  target = edges[edges.size - 1]
+  if @setbacks[target].as_target > 1 {
+    edges = @cheapest_path(tracker, usage, retry: target) else panic("it has just been reached")
+  }
+
+  if @rng.choice(telltales(tracker.machine, target)) is some(id) { edges.push(id) }
+  Route { edges, target }
+}
+
+// Searches from all the possible states for an extra node, to which every target leads, or just the
+// one that's being tried again.
+fn Guide.cheapest_path(edit self, tracker: Tracker, usage: Usage, retry: Size?) -> List<Size>? {
+  machine = tracker.machine
   goal = machine.outgoing.size
+  starts =
+    tracker.candidates.map((state, _) => search_step(state, @doubt(usage, retry, :start(state))))
 
   // allow(slow-guard): the check reads each start once, as the search does anyway.
-  @search.start(tracker.candidates.map((state, _) => graph.Step { to: state, cost: 0 }))
+  @search.start(starts)
   while @search.next() is some((state, _)) {
     if state == goal {
       path = @search.paths.path(goal) else panic("the search has reached the goal")
-      var edges = path.edges.map(id => Size(id))
-      target = edges[edges.size - 1]
-      if @rng.choice(telltales(machine, target)) is some(id) { edges.push(id) }
-      return Route { edges, target }
+      return path.edges.map(id => Size(id))
     }
 
     for id in machine.outgoing[state] {
       edge = machine.edges[id]
       if edge.label is :restart { continue }
       setbacks = @setbacks[id]
-      cost = step_cost * (1 + setbacks.on_the_way)
+      cost = step_cost * (1 + setbacks.on_the_way) + @doubt(usage, retry, :edge(id))
       _ = @search.relax(search_step(edge.to, cost, id))
-      if is_target(machine, usage, id) {
+      if retry == id {
+        _ = @search.relax(search_step(goal, 0, id))
+      } else if retry is none and is_target(machine, usage, id) {
         // The square lets a distant target overtake a hopeless one nearby after a few tries.
         surcharge = step_cost * setbacks.as_target * setbacks.as_target + @rng.below(step_cost)
         _ = @search.relax(search_step(goal, cost + surcharge, id))
@@ -167,6 +192,17 @@ fn Guide.plan(edit self, tracker: Tracker) -> Route? {
   }
 
   none
+}
+
+// What a guess adds to the cost of trying a target again. It grows slowly for an edge that the
+// component is known to have taken, and otherwise soon outweighs a long way round.
+fn Guide.doubt(edit self, usage: Usage, retry: Size?, guess: Guess) -> Int {
+  target = retry else return 0
+  misses = @misses.get((target, guess)) else return 0
+  if guess is :edge(id) and usage.always.has(id) { return step_cost * misses }
+
+  // It's random, or two guesses could take turns in step, and never be made together.
+  @rng.below(miss_cost * misses * misses)
 }
 
 // A hidden move only shows by what follows it. These are the edges that can come after this one,
@@ -179,19 +215,42 @@ fn telltales(machine: Machine, id: Size) -> List<Size> {
 }
 
 // Costs only rank routes, so all that are too large for the search can count as the same.
-fn search_step(to: Size, cost: Int, id: Size) -> graph.Step {
+fn search_step(to: Size, cost: Int, id: Size = 0) -> graph.Step {
   graph.Step { to, cost: u32(min(cost, u32.max_value())), edge: u32(id) }
 }
 
 // The more often a target has been missed, the longer the detour. It may take several particular
 // steps to tell two explanations apart, or to get the component to choose differently.
-fn Guide.give_up(edit self, machine: Machine) {
+fn Guide.give_up(edit self, machine: Machine, usage: Usage) {
   route = @route.take() else panic("only a route is given up")
-  tried = route.next_visible(machine).map(at => at + 1) else route.edges.size
-  for id in route.edges[..tried] { @setbacks[id].on_the_way += 1 }
+  @misses.increment((route.target, :start(machine.edges[route.edges[0]].from)))
+  unmet = route.next_visible(machine)
+  tried = unmet.map(at => at + 1) else route.edges.size
+  for at, id in route.edges[..tried] {
+    if at != unmet and not has_unseen_rival(machine, machine.edges[id]) { continue }
+
+    // The first miss warns the other targets too, unless there's reason to trust the edge.
+    is_first = not @misses.has((route.target, :edge(id)))
+    if is_first and (at == unmet or not usage.always.has(id)) { @setbacks[id].on_the_way += 1 }
+    @misses.increment((route.target, :edge(id)))
+  }
+
   @setbacks[route.target].as_target += 1
   @detour = @rng.below(@setbacks[route.target].as_target)
   @last_detour = @detour
+}
+
+// The component could pass this edge over, and nobody would see the difference at once.
+fn has_unseen_rival(machine: Machine, edge: Edge) -> Bool {
+  proved require machine.edges.has(edge)
+
+  machine.outgoing[edge.from].any(
+    other => machine.edges[other] != edge and match machine.edges[other].label {
+      :hidden => true
+      :restart => false
+      label => label == edge.label or edge.label is :hidden
+    }
+  )
 }
 
 // The position of the next edge that can be seen.
