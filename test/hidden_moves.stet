@@ -1,6 +1,7 @@
 // Checks that following hidden moves costs about as much as taking each of them a few times. Both
 // are timed here, so the speed of the machine doesn't matter.
 import livespec { Model, Tester }
+import random
 
 const state_count = 2000
 const most_passes = 40
@@ -47,9 +48,37 @@ fn shapes() -> List<Shape> {
   ]
 }
 
+// Each state has moves by some of these strides, so that the paths are long. That makes lines,
+// grids, ladders and chains of loops, which run one way or both, and may wrap around.
+fn random_shape(seed: Int) -> Shape {
+  var rng = random.new(seed), moves = List<(Int, Int)>()
+  wraps = rng.chance(0.3)
+  for stride in [-1, rng.between(1, 3), rng.between(-5, 5), rng.between(-50, 50)][..rng.between(
+    1,
+    4,
+  )] {
+    share = if stride == -1 or rng.chance(0.5) { 1.0 } else { rng.float() }
+    for from in 0..state_count {
+      to = if wraps { (from + stride).floor_mod(state_count) } else { from + stride }
+      if 0 <= to < state_count and rng.chance(share) { moves.push((from, to)) }
+    }
+  }
+
+  rng.shuffle(edit moves)
+  var entries = List.filled_by(state_count, state => state)
+  match rng.below(4) {
+    0 => {}
+    1 => entries.reverse()
+    2 => rng.shuffle(edit entries)
+    else => entries = [rng.below(state_count)]
+  }
+
+  Shape { name: "seed {seed}", moves, entries }
+}
+
 fn main() {
   var names = List<Text>()
-  for shape in shapes() {
+  for shape in shapes() + List.filled_by(40, random_shape) {
     count = passes(shape)
     Console.print("{shape.name}: {count} passes")
     if count > most_passes { names.push(shape.name) }
