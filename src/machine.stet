@@ -4,6 +4,8 @@
 
 part drift, drift_proofs
 
+import ./tours { Tours }
+
 pub type Label = hidden | input(Size) | output(Size) | silence | restart
 pub data Edge { from: Size, label: Label, to: Size }
 
@@ -14,10 +16,12 @@ pub type Machine {
   pub readonly outgoing: List<List<Size>>,
   // Which states are enough to ask, to find the inputs that are safe to send.
   pub readonly is_anchor: List<Bool>,
+  pub readonly tours: Tours,
 }
   claim @outgoing.size > 0 and fits(@edges, @outgoing.size)
   claim is_index(@outgoing, @edges)
   claim @is_anchor.size == @outgoing.size and anchors_every_state(@edges, @is_anchor)
+  claim @tours.group_of.size == @outgoing.size
 
 pub spec fn fits(edges: [Edge], state_count: Int) -> Bool {
   every edge in edges { edge.from < state_count and edge.to < state_count }
@@ -93,7 +97,8 @@ pub fn Machine.new(transitions: [Edge], is_excused: [Bool]) -> Machine {
   var outgoing = List.filled(owes.size, List<Size>())
   for id, edge in edges { outgoing[edge.from].push(id) }
   is_anchor = anchors(edges, owes.size)
-  Machine { edges, outgoing, is_anchor }
+  tours = Tours.new(hidden_sources(edges, owes.size))
+  Machine { edges, outgoing, is_anchor, tours }
 }
 
 fn owing_states(transitions: [Edge], is_excused: [Bool]) -> List<Bool> {

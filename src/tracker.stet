@@ -181,42 +181,49 @@ fn follow_hidden_moves(
   claim are_followed(machine.edges, candidates, :hidden, candidates)
   claim terminates
 
-  var pending = candidates.keys()
+  var pending = Set.of(candidates.keys())
   while not pending.is_empty() {
     invariant invents_nothing(machine, history, candidates)
       and only_grew(old candidates, candidates)
-    invariant every state in pending { candidates.has(state) }
-    invariant every state: Size {
-      if candidates.has(state) {
-        pending.has(state)
-          or is_followed(machine.edges, state, candidates[state], :hidden, candidates)
-      }
-    }
-
+    invariant is_left_to_do(machine.edges, candidates, pending)
     decreases (room_to_grow(machine, candidates), pending.size)
 
     spec before = candidates
-    var changed = Set<Size>()
-    for at, state in pending {
-      invariant only_grew(before, candidates)
-      invariant invents_nothing(machine, history, candidates)
-        and only_grew(old candidates, candidates)
-      invariant every other in pending { candidates.has(other) }
-      invariant every other in changed { has_grown(before, candidates, other) }
-      invariant every other: Size {
-        if candidates.has(other) {
-          changed.has(other)
-            or pending[at..].has(other)
-            or is_followed(machine.edges, other, candidates[other], :hidden, candidates)
-        }
-      }
+    take_tour(machine, edit candidates, edit pending, history)
+    proof growth_takes_room(machine, history, before, candidates)
+    prove pending.is_empty() or has_grown(before, candidates, pending.key_at(0))
+  }
+}
 
-      usage = copy candidates[state]
-      changed.extend(follow_edges(machine, state, usage, :hidden, edit candidates, history))
+// Visits each pending state, and those that this changes further along the tour.
+fn take_tour(
+  machine: Machine,
+  edit candidates: Candidates,
+  edit pending: Set<Size>,
+  history: ProofOnly<List<Label>>,
+) {
+  proved require invents_nothing(machine, history, candidates)
+  proved require is_left_to_do(machine.edges, candidates, pending)
+  claim invents_nothing(machine, history, candidates) and only_grew(old candidates, candidates)
+  claim is_left_to_do(machine.edges, candidates, pending)
+  claim every state: Size {
+    if pending.has(state) { has_grown(old candidates, candidates, state) }
+  }
+
+  tour = machine.tours.from(pending.keys())
+  for at, state in tour {
+    invariant invents_nothing(machine, history, candidates)
+      and only_grew(old candidates, candidates)
+    invariant is_left_to_do(machine.edges, candidates, pending)
+    invariant every other: Size {
+      if pending.has(other) {
+        tour[at..].has(other) or has_grown(old candidates, candidates, other)
+      }
     }
 
-    proof growth_takes_room(machine, history, before, candidates)
-    pending = changed.keys()
+    if not pending.swap_remove(state) { continue }
+    usage = copy candidates[state]
+    pending.extend(follow_edges(machine, state, usage, :hidden, edit candidates, history))
   }
 }
 

@@ -55,6 +55,17 @@ spec fn are_followed(
   }
 }
 
+// The pending states are candidates, and the hidden moves of all the others have been followed.
+spec fn is_left_to_do(edges: [Edge], candidates: Candidates, pending: Set<Size>) -> Bool {
+  every state: Size {
+    if pending.has(state) {
+      candidates.has(state)
+    } else if candidates.has(state) {
+      is_followed(edges, state, candidates[state], :hidden, candidates)
+    }
+  }
+}
+
 spec fn allows_for(candidates: Candidates, edges: [Edge], path: Path) -> Bool {
   state = end_of(edges, path)
   candidates.has(state)
