@@ -201,3 +201,31 @@ test "a failure to listen isn't a silence, and an input that wasn't sent isn't r
   expect wire.calls == wire.failing_call
   expect tester.history() == if wire.calls == 3 { [:silence, :input(0)] } else { [:silence] }
 }
+
+// Takes the jobs "left" and "right" by turns. It should name its job when it's asked, but on the
+// right it does so at once. That takes a moment to arrive.
+type HastyWorker { is_right: Bool = true, reply: Text? = none }
+
+HastyWorker is Component<Text, Text> {
+  fn send(edit self, input: Text) {
+    if input == "start" { @is_right = not @is_right }
+    if input == "start" and @is_right { @reply = "right" }
+    if input == "ask" and not @is_right { @reply = "left" }
+  }
+
+  fn receive(edit self, patience: Duration) -> Text? {
+    if patience > 0s { @reply.take() } else { none }
+  }
+}
+
+test "a reply that comes unasked is caught, though a silence had seemed to clear its state" {
+  var model = Model<Text, Text, Text>.new("idle")
+  for job in ["left", "right"] {
+    model.input("idle", "start", job)
+    model.input(job, "ask", "{job}, asked")
+    model.output("{job}, asked", job, "idle")
+  }
+
+  var tester = Tester.new(model, each(0..40)), worker = HastyWorker {}
+  expect tester.run(edit worker, 200, 1s) fails Violation { observed: :output("right"), .. }
+}
