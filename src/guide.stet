@@ -80,7 +80,7 @@ pub fn Guide.advise(edit self, tracker: Tracker) -> Advice {
   may_speak = choices.allowed_responses(tracker).any(label => label is :output(_))
   if @route is none and @detour == 0 and not @is_exhausted {
     @route = @plan(tracker)
-    @is_exhausted = @route is none
+    @is_exhausted = @route is none and is_settled(tracker)
   }
 
   if edit @route is some(route) {
@@ -144,6 +144,12 @@ fn is_target(machine: Machine, usage: Usage, id: Size) -> Bool {
     :silence => not usage.sometimes.has(id)
     :restart => false
   }
+}
+
+// No later event can show that an edge wasn't used after all, and so make a silence a target again.
+fn is_settled(tracker: Tracker) -> Bool {
+  used = tracker.usage().sometimes
+  tracker.candidates.all((_, usage) => usage.sometimes.has_all(used))
 }
 
 // Picks the cheapest target. One miss may be bad luck, but after two, its own decide the way there.
