@@ -1,7 +1,11 @@
 # Notes
 
 ## Open questions about the spec
-The spec leaves these open.
+The spec leaves these open. The first four can hurt a user, and tests/limits.tests shows each.
+- **May an input count on a hidden move that's optional?** Today it does. If a locked door may open unseen, and only an open one takes a push, the tester pushes, and a correct door that stayed locked fails. The alternative is that a state with `allow_silence` takes only its own inputs, and then the push is never tested.
+- **Should an input be given up because of a hidden move that may never happen?** Today it is. If a server may crash unseen into a state that takes no input, none is ever sent, and `run` passes with nothing covered. The alternatives are to refuse such a model, or to send the input and call what follows inconclusive.
+- **Should `interrupts: false` hold inputs back for ever?** Today it does, if a response may always be owed and the component never falls silent, as with a heartbeat. `run` then passes with the inputs untested. The alternative is to send one after a while, and risk its crossing a response.
+- **Should `run` go past its steps to collect what's owed?** Today it doesn't. It listens once at the end, so if the last input is owed two responses, the second isn't checked. Going on would need a limit of its own, since a model may always owe one.
 - **Which states owe a response?** One that has an output, or a hidden move to a state that owes one, unless the model allows it to be silent. So a loop of hidden moves with a way out to an output owes it, and a loop with none doesn't.
 - **Does a silence show that hidden moves have been taken?** No. It only rules out the states that owe a response.
 - **May the tester send an input that only some possible states take?** No. The model doesn't say what the others would do, so nothing after it could be judged. A state takes an input if it has a transition for it, or can get to one by hidden moves.
@@ -12,8 +16,8 @@ The spec leaves these open.
 2. Silence fails only when every such state owes a response, and then it always does.
 3. A transition is called definitely covered only if every explanation of what was seen uses it, and possibly covered only if some explanation does.
 4. A failure lists exactly the responses that would have been accepted.
-5. I'm never told to send an input that my component might not be ready for.
-6. A transition that my component never takes doesn't keep the tester from trying the others.
+5. I'm never told to send an input that my component might not be ready for, at once or after hidden moves.
+6. A transition that my component never takes doesn't keep the tester from trying the others, unless rule 5 or `interrupts: false` holds their inputs back.
 
 ## Other rules
 - A transition that's added twice counts once.
@@ -21,8 +25,8 @@ The spec leaves these open.
 - An input that a state doesn't take at once is assumed to wait until hidden moves reach a state that does.
 - An explanation may end with hidden moves, so those that could follow the last event are possibly covered.
 - A history, in a Violation too, goes back to the last restart. The tester never asks for a restart, except by advising `:stop`.
-- The tester aims to listen once in each state that may be silent, to catch stray outputs. Silences aren't in the summary.
-- With `interrupts: false`, one silence frees the next input, even if a hidden move may since have led to a state that owes a response. Otherwise the tester could listen forever.
+- The tester aims to listen once in each state that may be silent, to catch stray outputs, and again if that silence turns out to have been in another state. Silences aren't in the summary.
+- With `interrupts: false`, one silence frees the next input, even if a hidden move may since have led to a state that owes a response. Otherwise the tester could listen forever to a silent component.
 - States, inputs and outputs are listed in the order that the model met them, and silence comes last.
 - `run` goes on at random once everything is covered, and its last step always listens.
 - If the component's `send` fails, the input isn't recorded, though it may have arrived. Restart before going on.

@@ -46,6 +46,8 @@ States, inputs and outputs can be of any types that can be a Map's keys. Outputs
 | `allow_silence(state)` | It owes nothing here, so its outputs are optional. |
 | `Model.explore(start, (edit model, state) => …)` | Your function makes those calls for each state that's reached. There have to be finitely many. |
 
+**Say what each state does with each input, if the component can be there unseen.** An input is only sent if every possible state takes it, at once or after hidden moves. So a hidden move to a state that doesn't take it, such as "crashed", keeps it from being tested. And a state that only takes it after a hidden move has to make that move, even with `allow_silence`. If a state ignores an input, add `input(state, input, state)`.
+
 ## Testing
 | Call | What it does |
 |-|-|
@@ -58,7 +60,9 @@ States, inputs and outputs can be of any types that can be a Map's keys. Outputs
 | `summary()` | Sorts the transitions into `definite`, `possible` and `untested`. |
 | `possible_states()`, `permitted_inputs()`, `allowed_responses()`, `history()` | Say where the test stands. |
 
-**Record events in the order that the component saw them.** `run` reads any output that's waiting before it sends. But over a pipe or a network, an output can cross an input on the way. Either allow for that in the model, or pass `interrupts: false`, which holds inputs back while a response may be owed. An unprompted output that crosses an input always needs the model to allow for it.
+**A run that passes may have tested little, so check the summary.** `run` never restarts the component, and may end while a response is still owed.
+
+**Record events in the order that the component saw them.** `run` reads any output that's waiting before it sends. But over a pipe or a network, an output can cross an input on the way. Either allow for that in the model, or pass `interrupts: false`, which holds inputs back while a response may be owed, even if that's always. An unprompted output that crosses an input always needs the model to allow for it.
 
 Each possible state keeps about two bits for each transition and state of the model, and each step copies them. With 120,000 transitions and one possible state, a step takes about 10 µs, or more once the untested transitions are few and far away. With 8,000 transitions and some thousand possible states, it takes about 2 ms.
 

@@ -126,6 +126,9 @@ pub fn Model.hidden(edit self, from: State, to: State) {
 // Lets the component stay silent in this state for as long as it likes, which makes the state's
 // outputs and hidden moves optional. Use it where a component may speak unprompted. A state that
 // leads to no output without another input doesn't need it.
+//
+// An input that's only taken after one of those hidden moves may still be sent, and the move then
+// has to happen. If the component may stay here and ignore the input, add a transition for that.
 pub fn Model.allow_silence(edit self, state: State) {
   claim @transitions() == (old self).transitions()
   claim every other: State {

@@ -31,7 +31,7 @@ pub fn Tester.run<State, Input, Output, C: Component<Input, Output>>(
   }
 
   for step in 1..=steps {
-    // The last step listens, so that no input is left with its response unchecked.
+    // The last step listens, so that the last input's first response is checked too.
     match if step == steps { Advice.listen } else { @guide.advise(@tracker) } {
       // An output that's already waiting came before the input, and has to be judged that way.
       :send(input) => if component.receive(0s) is some(output) {
