@@ -91,11 +91,13 @@ An *explanation* is a path through the model that accounts for everything that w
 - They're about calls that return or fail, and most don't rule out a panic. Some indexes, and the steering's own bookkeeping, are checked at run time.
 - The tracking works on numbers that stand for your values, and is proved for any model. `Model` and `Tester` are proved for Ints and for the demo's types. Your own release proves some of their inner conditions again for your types, which adds some seconds.
 - They go by what was recorded. No claim speaks of the calls that `run` makes to your component.
+- An input that a state only takes after hidden moves is assumed to wait for them.
 - Advice is only proved to be safe. Always advising `:listen` would meet those claims.
 
 ### What's only tested
-- **`run`'s dealings with the component:** that it waits for all of the patience, reads a waiting output first, records just what passed, ends at the first failure or violation, and listens last. It's run against components that are correct, faulty, slow or cut off, all in the same process.
-- **Steering:** that it reaches distant transitions, gets round those that never happen, listens in each quiet state and follows its seed. It's a heuristic, and doesn't promise to cover all that could be covered. That `next_step` ends isn't proved.
+- **`run`'s dealings with the component:** that it takes all its steps, waits for all of the patience, reads a waiting output first, records just what passed, ends at the first failure or violation, and listens last. It's run against components that are correct, faulty, slow or cut off, all in the same process.
+- **Steering:** that it reaches distant transitions, gets round those that never happen, listens in each quiet state and follows its seed. It's a heuristic, and doesn't promise to cover all that could be covered. It's slow where many moves that never happen can't be told from those that do, since it has to try them in combination. That `next_step` ends isn't proved.
+- **Speed:** that following hidden moves takes only a few passes over them, on lines, grids and loops of 2,000 states.
 - `Model.explore`, the printed reports, the order of the lists other than `transitions()`, `history()` and `possible_states()`, and that some response is always allowed.
 
 The tests also compare the verdicts, the permitted inputs and the coverage with a search through every explanation, on random models.
