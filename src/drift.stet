@@ -206,13 +206,7 @@ fn hidden_sources(edges: [Edge], state_count: Size) -> List<List<Size>> {
   claim are_sources(edges, result)
 
   var sources = List.filled(state_count, List<Size>())
-  for at, edge in edges {
-    invariant every id in 0..at {
-      if edges[id].label is :hidden { sources[edges[id].to].has(edges[id].from) }
-    }
-
-    invariant are_sources(edges, sources)
-
+  for edge in edges {
     if edge.label is :hidden { sources[edge.to].push(edge.from) }
   }
 

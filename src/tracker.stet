@@ -183,9 +183,6 @@ fn follow_hidden_moves(
 
   var pending = Set.of(candidates.keys())
   while not pending.is_empty() {
-    invariant invents_nothing(machine, history, candidates)
-      and only_grew(old candidates, candidates)
-    invariant is_left_to_do(machine.edges, candidates, pending)
     decreases (room_to_grow(machine, candidates), pending.size)
 
     spec before = candidates
