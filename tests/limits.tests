@@ -1,31 +1,7 @@
 // What the tester does today in the cases that NOTES.md puts to the owner.
 
-import livespec { Component, Model, Tester, Violation }
-
-// It always has this to say to someone who waits, and ignores its inputs.
-type Parrot { says: Text? = none, inputs: Int = 0 }
-
-Parrot is Component<Text, Text> {
-  fn send(edit self, _input: Text) { @inputs += 1 }
-
-  fn receive(edit self, patience: Duration) -> Text? {
-    if patience > 0s { @says } else { none }
-  }
-}
-
-test "an input counts on a hidden move, even an optional one, unless its state takes it too" {
-  var model = Model<Text, Text, Text>.new("locked"), door = Parrot {}
-  model.allow_silence("locked")
-  model.hidden("locked", "open")
-  model.input("open", "push", "pushed")
-  model.output("pushed", "creak", "open")
-  var tester = Tester.new(model)
-  expect tester.run(edit door, 20, 1s) fails Violation { history: [.., :input("push")], .. }
-
-  model.input("locked", "push", "locked")
-  tester = Tester.new(model)
-  expect tester.run(edit door, 20, 1s) succeeds
-}
+import livespec { Model, Tester }
+import ./parrot { Parrot }
 
 test "a hidden move to a state that doesn't take an input rules the input out" {
   var model = Model<Text, Text, Text>.new("up"), server = Parrot {}

@@ -1,0 +1,73 @@
+// An input doesn't count on a hidden move that needn't happen.
+
+import livespec { Component, ForbiddenInput, Model, Tester }
+import ./parrot { Parrot }
+
+// A door that unlocks unseen, and then creaks when it's pushed.
+pub fn door(may_stay_locked: Bool) -> Model<Text, Text, Text> {
+  var model = Model<Text, Text, Text>.new("locked")
+  if may_stay_locked { model.allow_silence("locked") }
+  model.hidden("locked", "open")
+  model.input("open", "push", "pushed")
+  model.output("pushed", "creak", "open")
+  model
+}
+
+test "a door that may stay locked isn't pushed" {
+  var tester = Tester.new(door(may_stay_locked: true)), silent = Parrot {}
+  expect tester.permitted_inputs() == []
+  expect tester.record_input("push") fails ForbiddenInput { input: "push", permitted: [] }
+  expect tester.run(edit silent, 20, 1s) succeeds
+  expect silent.inputs == 0
+}
+
+test "a door is pushed if it has to unlock, or takes a push while it's locked" {
+  expect Tester.new(door(may_stay_locked: false)).permitted_inputs() == ["push"]
+
+  var model = door(may_stay_locked: true)
+  model.input("locked", "push", "locked")
+  var tester = Tester.new(model), silent = Parrot {}
+  expect tester.permitted_inputs() == ["push"]
+  expect tester.run(edit silent, 20, 1s) succeeds
+}
+
+// A server that may reject a job without running it.
+pub fn job_server() -> Model<Text, Text, Text> {
+  var model = Model<Text, Text, Text>.new("idle")
+  model.input("idle", "submit", "checking")
+  model.output("checking", "rejected", "idle")
+  model.hidden("checking", "running")
+  model.output("running", "done", "idle")
+  model.input("running", "cancel", "idle")
+  model
+}
+
+// Rejects every job, but only to someone who waits.
+pub data Rejecter { has_job: Bool = false }
+
+pub Rejecter is Component<Text, Text> {
+  fn send(edit self, input: Text) {
+    if input == "submit" { @has_job = true }
+  }
+
+  fn receive(edit self, patience: Duration) -> Text? {
+    if patience > 0s and replace(edit @has_job, false) { "rejected" } else { none }
+  }
+}
+
+test "a server that rejects every job passes" {
+  var tester = Tester.new(job_server(), each(0..50)), server = Rejecter {}
+  expect tester.run(edit server, 100, 1s) succeeds
+}
+
+test "a job that may be rejected is only canceled if that's taken before it runs" {
+  var model = job_server()
+  var tester = Tester.new(model)
+  tester.record_input("submit")
+  expect tester.permitted_inputs() == []
+
+  model.input("checking", "cancel", "idle")
+  tester = Tester.new(model)
+  tester.record_input("submit")
+  expect tester.permitted_inputs() == ["cancel"]
+}
