@@ -56,6 +56,18 @@ spec fn Tester.permits(self, input: Input) -> Bool {
   @model.inputs.position(input) is some(number) and choices.is_permitted(@tracker, number)
 }
 
+// Wherever the component is, it has a transition for the input, or no choice but to move on unseen.
+spec fn Tester.is_ready_for(self, input: Input) -> Bool {
+  @model.inputs.position(input) is some(number) and every state in 0..@model.states.size {
+    if @may_be_in(state) {
+      (any edge in @model.edges { edge.from == state and edge.label == :input(number) })
+        or (not @model.excused.has(state)
+          and (every edge in @model.edges { edge.from != state or edge.label is not :output(_) })
+          and any edge in @model.edges { edge.from == state and edge.label is :hidden })
+    }
+  }
+}
+
 spec fn Tester.may_be_owed_response(self) -> Bool {
   any state in 0..@model.states.size {
     @may_be_in(state) and owes_response(@model.edges.keys(), @model.excuses(), state)
@@ -199,6 +211,7 @@ pub fn Tester.possible_states(self) -> List<State> {
 // The inputs that every possible state takes, at once or after hidden moves.
 pub fn Tester.permitted_inputs(self) -> List<Input> {
   claim every input: Input { result.has(input) == @permits(input) }
+  claim every input in result { @is_ready_for(input) }
 
   choices.permitted_inputs(@tracker).keys().sorted().map(input => @model.inputs.key_at(input))
 }

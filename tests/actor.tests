@@ -15,6 +15,13 @@ fn Actor.take_one(edit self, is_open: fn(Move) -> Bool) -> Move? {
 pub Actor is Component<Int, Int> {
   fn send(edit self, input: Int) {
     loop {
+      // An input can't make it move on from a state in which it might have stayed or spoken.
+      actions = @model.moves.filter(move => move.from == @state).map(move => move.action)
+      has_choice = @model.excused.has(@state) or actions.any(action => action is :output(_))
+      if has_choice and not actions.has(:input(input)) {
+        panic("state {@state} needn't move on to take {input}")
+      }
+
       move = @take_one(move => move.action == :input(input) or move.action is :hidden) else {
         panic("state {@state} wasn't ready for {input}")
       }

@@ -52,13 +52,10 @@ pub fn PlainModel.owes(self, state: Int, passed: List<Int> = []) -> Bool {
 
 pub fn PlainModel.takes(self, state: Int, input: Int, passed: List<Int> = []) -> Bool {
   if passed.has(state) { return false }
-  @moves.any(
-    move => move.from == state and match move.action {
-      :input(taken) => taken == input
-      :output(_) => false
-      :hidden => @takes(move.to, input, passed + [state])
-    }
-  )
+  moves = @moves.filter(move => move.from == state)
+  if moves.any(move => move.action == :input(input)) { return true }
+  if @excused.has(state) or moves.any(move => move.action is :output(_)) { return false }
+  moves.any(move => move.action is :hidden and @takes(move.to, input, passed + [state]))
 }
 
 // How an explanation ends: its state, and whether it has used the move that was asked about.
