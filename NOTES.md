@@ -1,14 +1,14 @@
 # Notes
 
 ## Open questions about the spec
-The spec leaves these open. The first four can hurt a user, and tests/limits.tests shows each.
-- **May an input count on a hidden move that's optional?** Today it does. If a locked door may open unseen, and only an open one takes a push, the tester pushes, and a correct door that stayed locked fails. The alternative is that a state with `allow_silence` takes only its own inputs, and then the push is never tested.
+The spec leaves these open. The first three can hurt a user, and tests/limits.tests shows each.
 - **Should an input be given up because of a hidden move that may never happen?** Today it is. If a server may crash unseen into a state that takes no input, none is ever sent, and `run` passes with nothing covered. The alternatives are to refuse such a model, or to send the input and call what follows inconclusive.
 - **Should `interrupts: false` hold inputs back for ever?** Today it does, if a response may always be owed and the component never falls silent, as with a heartbeat. `run` then passes with the inputs untested. The alternative is to send one after a while, and risk its crossing a response.
 - **Should `run` go past its steps to collect what's owed?** Today it doesn't. It listens once at the end, so if the last input is owed two responses, the second isn't checked. Going on would need a limit of its own, since a model may always owe one.
 - **Which states owe a response?** One that has an output, or a hidden move to a state that owes one, unless the model allows it to be silent. So a loop of hidden moves with a way out to an output owes it, and a loop with none doesn't.
 - **Does a silence show that hidden moves have been taken?** No. It only rules out the states that owe a response.
-- **May the tester send an input that only some possible states take?** No. The model doesn't say what the others would do, so nothing after it could be judged. A state takes an input if it has a transition for it, or can get to one by hidden moves.
+- **May the tester send an input that only some possible states take?** No. The model doesn't say what the others would do, so nothing after it could be judged. A state takes an input if it has a transition for it. Otherwise it takes it only if it has no output and no `allow_silence`, and has a hidden move to a state that takes it.
+- **May a component go round a loop of hidden moves for ever?** Not while an input waits. If the loop's states have no output and no `allow_silence`, they take whatever a way out of it leads to. A component that may spin there needs `allow_silence` on one of them.
 - **What if an output crosses an input on the way?** Events are judged in the order that they're recorded, so the model has to allow for that. `run` reads a waiting output before it sends, and with `interrupts: false` it waits for owed responses. Neither helps with an unprompted output that's still on its way.
 
 ## Rules that must always hold
@@ -16,13 +16,13 @@ The spec leaves these open. The first four can hurt a user, and tests/limits.tes
 2. Silence fails only when every such state owes a response, and then it always does.
 3. A transition is called definitely covered only if every explanation of what was seen uses it, and possibly covered only if some explanation does.
 4. A failure lists exactly the responses that would have been accepted.
-5. I'm never told to send an input that my component might not be ready for, at once or after hidden moves.
+5. I'm never told to send an input that my component might not be ready for, whichever of the model's choices it makes.
 6. A transition that my component never takes doesn't keep the tester from trying the others, unless rule 5 or `interrupts: false` holds their inputs back.
 
 ## Other rules
 - A transition that's added twice counts once.
 - A call that fails changes nothing, and isn't remembered. A caller who carries on after a Violation gets a summary of the accepted events.
-- An input that a state doesn't take at once is assumed to wait until hidden moves reach a state that does.
+- An input that a state only takes by a hidden move is assumed to wait until the component gets to a transition for it.
 - An explanation may end with hidden moves, so those that could follow the last event are possibly covered.
 - A history, in a Violation too, goes back to the last restart. The tester never asks for a restart, except by advising `:stop`.
 - The tester aims to listen once in each state that may be silent, to catch stray outputs, and again if that silence turns out to have been in another state. Silences aren't in the summary.

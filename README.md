@@ -46,7 +46,18 @@ States, inputs and outputs can be of any types that can be a Map's keys. Outputs
 | `allow_silence(state)` | It owes nothing here, so its outputs are optional. |
 | `Model.explore(start, (edit model, state) => …)` | Your function makes those calls for each state that's reached. There have to be finitely many. |
 
-**Say what each state does with each input, if the component can be there unseen.** An input is only sent if every possible state takes it, at once or after hidden moves. So a hidden move to a state that doesn't take it, such as "crashed", keeps it from being tested. And a state that only takes it after a hidden move has to make that move, even with `allow_silence`. If a state ignores an input, add `input(state, input, state)`.
+**Say what each state does with each input, if the component can be there unseen.** An input is only sent if every possible state takes it. A state *takes* an input if it has a transition for it. Otherwise it takes it only if it has no output and no `allow_silence`, so that it has to move on, and has a hidden move to a state that takes it. So a hidden move to a state that takes nothing, such as "crashed", keeps every input from being tested. If a state ignores an input, add `input(state, input, state)`.
+
+**A timeout that may never come** is a hidden move from a state with `allow_silence`. Without that, the tester counts on the timeout. Give the states before and after it a transition for each input that may be sent meanwhile. An input that only makes sense afterward has to wait for an output that shows the timeout, as "log in" does here.
+```stet
+model.allow_silence("active")
+model.hidden("active", "expired")
+model.input("active", "poll", "alive")
+model.output("alive", "ok", "active")
+model.input("expired", "poll", "refused")
+model.output("refused", "timed out", "closed")
+model.input("closed", "log in", "active")
+```
 
 ## Testing
 | Call | What it does |
@@ -80,7 +91,8 @@ An *explanation* is a path through the model that accounts for everything that w
 - A transition is listed as definite exactly when every explanation uses it, as untested exactly when none does, and otherwise as possible.
 
 **Inputs and advice**
-- An input is in `permitted_inputs()`, and `record_input` accepts it, exactly when every possible state takes it, at once or after hidden moves. `next_step` advises no other.
+- An input is in `permitted_inputs()`, and `record_input` accepts it, exactly when every possible state takes it. `next_step` advises no other.
+- So each possible state has a transition for a permitted input, or has no choice but to move on unseen.
 - With `interrupts: false`, it advises no input while a possible state owes a response, unless the last event was a silence.
 - It advises `:stop` only just after a silence, when no input is permitted and no output is allowed.
 - The step of `run` that sends is only given permitted inputs. A `Violation` that `run` raises is a true one, and otherwise its result is `summary()`.

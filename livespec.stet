@@ -51,7 +51,7 @@ spec fn Tester.allows(self, response: Response<Output>) -> Bool {
   }
 }
 
-// Every possible state takes the input, at once or after hidden moves.
+// Every possible state takes the input, at once or after hidden moves that have to happen.
 spec fn Tester.permits(self, input: Input) -> Bool {
   @model.inputs.position(input) is some(number) and choices.is_permitted(@tracker, number)
 }
@@ -208,7 +208,8 @@ pub fn Tester.possible_states(self) -> List<State> {
   @tracker.candidates.keys().sorted().map(state => @model.states.key_at(state))
 }
 
-// The inputs that every possible state takes, at once or after hidden moves.
+// The inputs that every possible state takes. A state takes one if it has a transition for it. If
+// it has no output and no `allow_silence`, it also takes those that its hidden moves lead to.
 pub fn Tester.permitted_inputs(self) -> List<Input> {
   claim every input: Input { result.has(input) == @permits(input) }
   claim every input in result { @is_ready_for(input) }

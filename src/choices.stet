@@ -1,7 +1,7 @@
 // What may happen next, given the states that are still possible.
 
 import ./explanations { is_possible }
-import ./machine { Edge, Label, drift_stays_inside, drifts_join, drifts_to, takes_input }
+import ./machine { Edge, Label, drift_stays_inside, drifts_join, drifts_to }
 import ./tracker { Tracker, candidates_are_the_possible_states, hidden_moves_lead_to_candidates }
 
 // The outputs that the tracker would accept, in order, and then silence if it would accept that.
@@ -64,12 +64,12 @@ pub fn may_owe_response(tracker: Tracker) -> Bool {
 pub spec fn is_permitted(tracker: Tracker, input: Size) -> Bool {
   every state: Size {
     if is_possible(tracker.machine.edges, tracker.history, state) {
-      takes_input(tracker.machine.edges, state, input)
+      tracker.machine.takes_input(state, input)
     }
   }
 }
 
-// The inputs that every possible state takes, at once or after hidden moves.
+// The inputs that every possible state takes, at once or after forced moves.
 pub fn permitted_inputs(tracker: Tracker) -> Set<Size> {
   claim every input: Size { result.has(input) == is_permitted(tracker, input) }
 
@@ -78,8 +78,7 @@ pub fn permitted_inputs(tracker: Tracker) -> Set<Size> {
   var permitted = machine.inputs_taken(anchors[0])
   for at in 1..anchors.size {
     invariant every input: Size {
-      permitted.has(input)
-        == every anchor in anchors[..at] { takes_input(machine.edges, anchor, input) }
+      permitted.has(input) == every anchor in anchors[..at] { machine.takes_input(anchor, input) }
     }
 
     permitted.retain_all(machine.inputs_taken(anchors[at]))
@@ -98,9 +97,10 @@ pub fn permitted_inputs(tracker: Tracker) -> Set<Size> {
 // Each possible state drifts to an anchor, which is then possible too, and takes all that it does.
 proof fn anchors_speak_for_all(tracker: Tracker, input: Size) {
   spec edges = tracker.machine.edges
+  spec forced = tracker.machine.forced_moves()
 
   require every state, _ in tracker.candidates {
-    if tracker.machine.is_anchor[state] { takes_input(edges, state, input) }
+    if tracker.machine.is_anchor[state] { tracker.machine.takes_input(state, input) }
   }
 
   claim is_permitted(tracker, input)
@@ -108,17 +108,17 @@ proof fn anchors_speak_for_all(tracker: Tracker, input: Size) {
   hidden_moves_lead_to_candidates(tracker)
   prove every state, _ in tracker.candidates {
     every anchor in 0..tracker.machine.is_anchor.size {
-      if tracker.machine.is_anchor[anchor] and drifts_to(edges, state, anchor) {
-        takes_input(edges, state, input)
+      if tracker.machine.is_anchor[anchor] and drifts_to(forced, state, anchor) {
+        tracker.machine.takes_input(state, input)
       }
     }
   } by {
-    drift_stays_inside(edges, tracker.candidates.keys(), state)
+    drift_stays_inside(forced, tracker.candidates.keys(), state)
     prove tracker.candidates.has(anchor)
     prove every edge in edges {
-      if drifts_to(edges, anchor, edge.from) { drifts_to(edges, state, edge.from) }
+      if drifts_to(forced, anchor, edge.from) { drifts_to(forced, state, edge.from) }
     } by {
-      drifts_join(edges, state, anchor, edge.from)
+      drifts_join(forced, state, anchor, edge.from)
     }
   }
 }
@@ -135,5 +135,5 @@ pub proof fn permitted_input_has_an_edge(tracker: Tracker, input: Size) {
 
   hidden_moves_lead_to_candidates(tracker)
   state = tracker.candidates.keys()[0]
-  drift_stays_inside(edges, tracker.candidates.keys(), state)
+  drift_stays_inside(tracker.machine.forced_moves(), tracker.candidates.keys(), state)
 }

@@ -20,10 +20,21 @@ pub spec fn drifts_to(edges: [Edge], from: Int, to: Int) -> Bool {
   any moves: Moves { leads_unseen(edges, from, moves, to) }
 }
 
-// The state takes the input, at once or after hidden moves.
-pub spec fn takes_input(edges: [Edge], state: Int, input: Size) -> Bool {
-  any edge in edges {
-    edge.label == :input(input) and drifts_to(edges, state, edge.from)
+// A component needn't leave this state unseen, since it may stay silent there, or speak instead.
+pub spec fn has_choice(transitions: [Edge], is_excused: [Bool], state: Int) -> Bool {
+  (0 <= state < is_excused.size and is_excused[state])
+    or any edge in transitions { edge.from == state and edge.label is :output(_) }
+}
+
+// The hidden moves that an input may wait for.
+pub spec fn Machine.forced_moves(self) -> [Edge] {
+  @edges.filter(edge => edge.label is :hidden and not @choosers.has(edge.from))
+}
+
+// The state takes the input, at once or after forced moves.
+pub spec fn Machine.takes_input(self, state: Int, input: Size) -> Bool {
+  any edge in @edges {
+    edge.label == :input(input) and drifts_to(@forced_moves(), state, edge.from)
   }
 }
 
@@ -33,19 +44,21 @@ pub spec fn anchors_every_state(edges: [Edge], is_anchor: [Bool]) -> Bool {
   }
 }
 
-// The inputs that a state takes, at once or after hidden moves.
+// The inputs that a state takes, at once or after forced moves.
 pub fn Machine.inputs_taken(self, state: Size) -> Set<Size> {
-  require state < @outgoing.size
-  claim every input: Size { result.has(input) == takes_input(@edges, state, input) }
+  spec forced = @forced_moves()
 
-  proof drifts_to_itself(@edges, state)
+  require state < @outgoing.size
+  claim every input: Size { result.has(input) == @takes_input(state, input) }
+
+  proof drifts_to_itself(forced, state)
   var reached = Set.of([state]), inputs = Set<Size>(), done = 0
   while done < reached.size {
     invariant 0 <= done <= reached.size and reached.has(state)
-    invariant every other in reached { other < @outgoing.size and drifts_to(@edges, state, other) }
-    invariant every input in inputs { takes_input(@edges, state, input) }
+    invariant every other in reached { other < @outgoing.size and drifts_to(forced, state, other) }
+    invariant every input in inputs { @takes_input(state, input) }
     invariant every at in 0..done {
-      every id in @outgoing[reached.key_at(at)] { is_noted(@edges[id], reached, inputs) }
+      every id in @outgoing[reached.key_at(at)] { @is_noted(@edges[id], reached, inputs) }
     }
 
     invariant reached.size <= @outgoing.size
@@ -55,27 +68,28 @@ pub fn Machine.inputs_taken(self, state: Size) -> Set<Size> {
     for position, id in @outgoing[from] {
       invariant done < reached.size and reached.key_at(done) == from and reached.has(state)
       invariant every other in reached {
-        other < @outgoing.size and drifts_to(@edges, state, other)
+        other < @outgoing.size and drifts_to(forced, state, other)
       }
 
-      invariant every input in inputs { takes_input(@edges, state, input) }
+      invariant every input in inputs { @takes_input(state, input) }
       invariant every at in 0..done {
         every earlier in @outgoing[reached.key_at(at)] {
-          is_noted(@edges[earlier], reached, inputs)
+          @is_noted(@edges[earlier], reached, inputs)
         }
       }
 
       invariant every earlier in @outgoing[from][..position] {
-        is_noted(@edges[earlier], reached, inputs)
+        @is_noted(@edges[earlier], reached, inputs)
       }
 
       edge = @edges[id]
-      prove if edge.label is :hidden { drifts_to(@edges, state, edge.to) } by {
-        a_move_is_a_drift(@edges, from, edge.to)
-        drifts_join(@edges, state, from, edge.to)
+      is_forced = edge.label is :hidden and not @choosers.has(from)
+      prove if is_forced { drifts_to(forced, state, edge.to) } by {
+        a_move_is_a_drift(forced, from, edge.to)
+        drifts_join(forced, state, from, edge.to)
       }
 
-      if edge.label is :hidden { reached.add(edge.to) }
+      if is_forced { reached.add(edge.to) }
       if edge.label is :input(input) { inputs.add(input) }
     }
 
@@ -84,17 +98,17 @@ pub fn Machine.inputs_taken(self, state: Size) -> Set<Size> {
   }
 
   prove every edge in @edges {
-    if reached.has(edge.from) { is_noted(edge, reached, inputs) }
+    if reached.has(edge.from) { @is_noted(edge, reached, inputs) }
   }
 
-  proof drift_stays_inside(@edges, reached.keys(), state)
+  proof drift_stays_inside(forced, reached.keys(), state)
   inputs
 }
 
 // The search has what this edge adds to it.
-spec fn is_noted(edge: Edge, reached: Set<Size>, inputs: Set<Size>) -> Bool {
+spec fn Machine.is_noted(self, edge: Edge, reached: Set<Size>, inputs: Set<Size>) -> Bool {
   match edge.label {
-    :hidden => reached.has(edge.to)
+    :hidden => @choosers.has(edge.from) or reached.has(edge.to)
     :input(input) => inputs.has(input)
     else => true
   }

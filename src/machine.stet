@@ -4,6 +4,7 @@
 
 part drift, drift_proofs
 
+import bitset { BitSet }
 import ./tours { Tours }
 
 pub type Label = hidden | input(Size) | output(Size) | silence | restart
@@ -14,13 +15,15 @@ pub type Machine {
   pub readonly edges: List<Edge>,
   // For each state, the positions of the edges that leave it.
   pub readonly outgoing: List<List<Size>>,
+  // The states that a component needn't leave unseen. The hidden moves of the others are forced.
+  pub readonly choosers: BitSet,
   // Which states are enough to ask, to find the inputs that are safe to send.
   pub readonly is_anchor: List<Bool>,
   pub readonly tours: Tours,
 }
   claim @outgoing.size > 0 and fits(@edges, @outgoing.size)
   claim is_index(@outgoing, @edges)
-  claim @is_anchor.size == @outgoing.size and anchors_every_state(@edges, @is_anchor)
+  claim @is_anchor.size == @outgoing.size and anchors_every_state(@forced_moves(), @is_anchor)
   claim @tours.group_of.size == @outgoing.size
 
 pub spec fn fits(edges: [Edge], state_count: Int) -> Bool {
@@ -79,6 +82,9 @@ pub spec fn Machine.is_built_from(self, transitions: [Edge], is_excused: [Bool])
     and every state in 0..is_excused.size {
       @edges.has(Edge { from: state, label: :restart, to: 0 })
     }
+    and every state in 0..is_excused.size {
+      @choosers.has(state) == has_choice(transitions, is_excused, state)
+    }
 }
 
 // is_excused has an item for each state, which is true if the model allows it to be silent.
@@ -96,9 +102,28 @@ pub fn Machine.new(transitions: [Edge], is_excused: [Bool]) -> Machine {
 
   var outgoing = List.filled(owes.size, List<Size>())
   for id, edge in edges { outgoing[edge.from].push(id) }
-  is_anchor = anchors(edges, owes.size)
+  choosers = choosing_states(transitions, is_excused)
+  forced_moves = edges.filter(edge => edge.label is :hidden and not choosers.has(edge.from))
+  is_anchor = anchors(forced_moves, owes.size)
   tours = Tours.new(hidden_sources(edges, owes.size))
-  Machine { edges, outgoing, is_anchor, tours }
+  Machine { edges, outgoing, choosers, is_anchor, tours }
+}
+
+fn choosing_states(transitions: [Edge], is_excused: [Bool]) -> BitSet {
+  claim every state: Int {
+    result.has(state) == has_choice(transitions, is_excused, state)
+  }
+
+  var choosers = BitSet.new()
+  for state in 0..is_excused.size {
+    if is_excused[state] { choosers.add(state) }
+  }
+
+  for edge in transitions {
+    if edge.label is :output(_) { choosers.add(edge.from) }
+  }
+
+  choosers
 }
 
 fn owing_states(transitions: [Edge], is_excused: [Bool]) -> List<Bool> {

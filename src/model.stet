@@ -127,8 +127,8 @@ pub fn Model.hidden(edit self, from: State, to: State) {
 // outputs and hidden moves optional. Use it where a component may speak unprompted. A state that
 // leads to no output without another input doesn't need it.
 //
-// An input that's only taken after one of those hidden moves may still be sent, and the move then
-// has to happen. If the component may stay here and ignore the input, add a transition for that.
+// While the component may be here, it's only sent inputs that this state has a transition for. If
+// it would ignore one, add a transition for that.
 pub fn Model.allow_silence(edit self, state: State) {
   claim @transitions() == (old self).transitions()
   claim every other: State {

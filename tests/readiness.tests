@@ -31,6 +31,27 @@ test "a door is pushed if it has to unlock, or takes a push while it's locked" {
   expect tester.run(edit silent, 20, 1s) succeeds
 }
 
+test "a timeout that may never come is tested once it shows" {
+  // This is README.md's model.
+  var model = Model<Text, Text, Text>.new("active")
+  model.allow_silence("active")
+  model.hidden("active", "expired")
+  model.input("active", "poll", "alive")
+  model.output("alive", "ok", "active")
+  model.input("expired", "poll", "refused")
+  model.output("refused", "timed out", "closed")
+  model.input("closed", "log in", "active")
+
+  var tester = Tester.new(model)
+  tester.record_silence()
+  expect tester.permitted_inputs() == ["poll"]
+  tester.record_input("poll")
+  expect tester.allowed_responses() == [:output("ok"), :output("timed out")]
+  tester.record_output("timed out")
+  expect tester.permitted_inputs() == ["log in"]
+  expect tester.summary().definite.any(move => move.action is :hidden)
+}
+
 // A server that may reject a job without running it.
 pub fn job_server() -> Model<Text, Text, Text> {
   var model = Model<Text, Text, Text>.new("idle")

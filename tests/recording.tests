@@ -106,6 +106,8 @@ test "states, inputs and outputs are listed in the order that the model met them
   model.input("last", "push", "start")
   model.input("last", "pull", "start")
   model.output("middle", "no", "start")
+  model.input("middle", "pull", "start")
+  model.input("middle", "push", "start")
   model.hidden("middle", "last")
   model.hidden("start", "middle")
   tester = Tester.new(model)
