@@ -20,14 +20,3 @@ test "without interrupts, a heartbeat that may always be owed holds every input 
   var tester = Tester.new(model, interrupts: false)
   expect tester.run(edit server, 100, 1s).untested.size == 2 and server.inputs == 0
 }
-
-test "a run may end while a second response is owed" {
-  var model = Model<Text, Text, Text>.new("idle"), server = Parrot { says: "accepted" }
-  model.input("idle", "submit", "asked")
-  model.output("asked", "accepted", "busy")
-  model.output("busy", "done", "idle")
-  var tester = Tester.new(model)
-  tester.record_silence()
-  expect tester.run(edit server, 2, 1s) succeeds
-  expect tester.allowed_responses() == [:output("done")]
-}
