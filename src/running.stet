@@ -25,7 +25,16 @@ pub fn Tester.run<State, Input, Output, C: Component<Input, Output>>(
   steps: Size,
   patience: Duration,
 ) -> Summary<State, Input, Output> fails Violation<State, Input, Output> | C.Failure {
+  spec limit = (old @tracker).history.size + 2 * steps
+
   claim if succeeds { result == @summary() }
+
+  // It only passes with a response still to come if it has listened for as long as it may.
+  claim @tracker.history.size <= limit
+  claim if succeeds and @may_be_owed_response() and @tracker.history.last() != :silence {
+    @tracker.history.size == limit
+  }
+
   claim if fails Violation(violation) {
     not @allows(violation.observed) and @is_reported_by(violation, violation.observed)
   }

@@ -50,6 +50,11 @@ pub fn PlainModel.owes(self, state: Int, passed: List<Int> = []) -> Bool {
   )
 }
 
+// Some possible state owes a response, and the last event wasn't a silence.
+pub fn PlainModel.awaits_response(self, history: History) -> Bool {
+  history.last() != :silence and @states(history).any(state => @owes(state))
+}
+
 pub fn PlainModel.takes(self, state: Int, input: Int, passed: List<Int> = []) -> Bool {
   if passed.has(state) { return false }
   moves = @moves.filter(move => move.from == state)

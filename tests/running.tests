@@ -190,6 +190,24 @@ test "a run ends when the connection fails, with just what passed in its history
   }
 }
 
+test "after its steps, a run listens just while a response is awaited, up to its limit" (
+  seed: u64,
+) {
+  var rng = random.new(seed)
+  model = random_model(edit rng)
+  for steps in 0..8 {
+    var tester = Tester.new(model.built(), rng.below(1000), interrupts: rng.chance(0.5))
+    var wire = Wire { actor: Actor { model, rng: random.new(rng.next()) }, failing_call: 0 }
+    _ = tester.run(edit wire, steps, wire_patience)
+    passed = wire.passed
+    expect tester.history() == passed and passed.size <= 2 * steps
+    expect passed.size == 2 * steps or not model.awaits_response(passed)
+    for at in steps..passed.size {
+      expect passed[at] is not :input(_) and model.awaits_response(copy passed[..at])
+    }
+  }
+}
+
 test "a failure to listen isn't a silence, and an input that wasn't sent isn't recorded" {
   model = PlainModel { size: 1, moves: [Move { from: 0, action: :input(0), to: 0 }], excused: [] }
 
