@@ -1,10 +1,9 @@
 # Notes
 
 ## Open questions about the spec
-The spec leaves these open. The first three can hurt a user, and tests/limits.tests shows each.
+The spec leaves these open. The first two can hurt a user, and tests/limits.tests shows each.
 - **Should an input be given up because of a hidden move that may never happen?** Today it is. If a server may crash unseen into a state that takes no input, none is ever sent, and `run` passes with nothing covered. The alternatives are to refuse such a model, or to send the input and call what follows inconclusive.
 - **Should `interrupts: false` hold inputs back for ever?** Today it does, if a response may always be owed and the component never falls silent, as with a heartbeat. `run` then passes with the inputs untested. The alternative is to send one after a while, and risk its crossing a response.
-- **Should `run` go past its steps to collect what's owed?** Today it doesn't. It listens once at the end, so if the last input is owed two responses, the second isn't checked. Going on would need a limit of its own, since a model may always owe one.
 - **Which states owe a response?** One that has an output, or a hidden move to a state that owes one, unless the model allows it to be silent. So a loop of hidden moves with a way out to an output owes it, and a loop with none doesn't.
 - **Does a silence show that hidden moves have been taken?** No. It only rules out the states that owe a response.
 - **May the tester send an input that only some possible states take?** No. The model doesn't say what the others would do, so nothing after it could be judged. A state takes an input if it has a transition for it. Otherwise it takes it only if it has no output and no `allow_silence`, and has a hidden move to a state that takes it.

@@ -63,7 +63,7 @@ model.input("closed", "log in", "active")
 | Call | What it does |
 |-|-|
 | `Tester.new(model, seed: 0, interrupts: true)` | Starts a test. The same seed and events give the same choices. |
-| `run(edit component, steps, patience)` | Drives a `Component`, and returns the summary. It stops early only if nothing more can happen. |
+| `run(edit component, steps, patience)` | Drives a `Component`, and returns the summary. It stops early only if nothing more can happen. After its steps it goes on listening, at most `steps` more times, while a possible state owes a response and the last event wasn't a silence. |
 | `next_step()` | For a loop of your own: suggests `:send(input)`, `:listen` or `:stop`. |
 | `record_input(input)` | Fails with `ForbiddenInput` unless every possible state takes the input. |
 | `record_output(output)`, `record_silence()` | Fail with a `Violation` unless some possible state allows it. |
@@ -71,7 +71,7 @@ model.input("closed", "log in", "active")
 | `summary()` | Sorts the transitions into `definite`, `possible` and `untested`. |
 | `possible_states()`, `permitted_inputs()`, `allowed_responses()`, `history()` | Say where the test stands. |
 
-**A run that passes may have tested little, so check the summary.** `run` never restarts the component, and may end while a response is still owed.
+**A run that passes may have tested little, so check the summary.** `run` never restarts the component, and it passes if a response is still owed when its extra listens are used up.
 
 **Record events in the order that the component saw them.** `run` reads any output that's waiting before it sends. But over a pipe or a network, an output can cross an input on the way. Either allow for that in the model, or pass `interrupts: false`, which holds inputs back while a response may be owed, even if that's always. An unprompted output that crosses an input always needs the model to allow for it.
 
@@ -96,6 +96,7 @@ An *explanation* is a path through the model that accounts for everything that w
 - With `interrupts: false`, it advises no input while a possible state owes a response, unless the last event was a silence.
 - It advises `:stop` only just after a silence, when no input is permitted and no output is allowed.
 - The step of `run` that sends is only given permitted inputs. A `Violation` that `run` raises is a true one, and otherwise its result is `summary()`.
+- `run` records at most twice `steps` events. If it passes with fewer, no possible state owes a response, or the last event was a silence.
 
 **Ending.** `Tester.new` and the four `record_` methods come to an end, even if hidden moves form loops.
 
@@ -107,7 +108,7 @@ An *explanation* is a path through the model that accounts for everything that w
 - Advice is only proved to be safe. Always advising `:listen` would meet those claims.
 
 ### What's only tested
-- **`run`'s dealings with the component:** that it takes all its steps, waits for all of the patience, reads a waiting output first, records just what passed, ends at the first failure or violation, and listens last. It's run against components that are correct, faulty, slow or cut off, all in the same process.
+- **`run`'s dealings with the component:** that it takes all its steps, waits for all of the patience, reads a waiting output first, records just what passed, ends at the first failure or violation, listens last, and after its steps only listens, and only for what may be owed. It's run against components that are correct, faulty, slow or cut off, all in the same process.
 - **Steering:** that it reaches distant transitions, gets round those that never happen, listens in each quiet state and follows its seed. It's a heuristic, and doesn't promise to cover all that could be covered. It's slow where many moves that never happen can't be told from those that do, since it has to try them in combination. That `next_step` ends isn't proved.
 - **Speed:** that following hidden moves takes only a few passes over them, on lines, grids and loops of 2,000 states.
 - `Model.explore`, the printed reports, the order of the lists other than `transitions()`, `history()` and `possible_states()`, and that some response is always allowed.

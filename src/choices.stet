@@ -51,9 +51,11 @@ pub spec fn is_in_debt(tracker: Tracker) -> Bool {
   }
 }
 
-pub fn may_owe_response(tracker: Tracker) -> Bool {
-  claim result == is_in_debt(tracker)
+// A response may be owed, and the component hasn't just been given time for it.
+pub fn awaits_response(tracker: Tracker) -> Bool {
+  claim result == (is_in_debt(tracker) and tracker.history.last() != :silence)
 
+  if tracker.history.last() == :silence { return false }
   machine = tracker.machine
   tracker.candidates.any(
     (state, _) => not machine.outgoing[state].any(id => machine.edges[id].label is :silence)

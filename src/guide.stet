@@ -73,8 +73,7 @@ pub fn Guide.advise(edit self, tracker: Tracker) -> Advice {
       }
   }
 
-  was_silent = tracker.history.last() == :silence
-  if not @interrupts and not was_silent and choices.may_owe_response(tracker) { return :listen }
+  if not @interrupts and choices.awaits_response(tracker) { return :listen }
 
   inputs = choices.permitted_inputs(tracker)
   may_speak = choices.allowed_responses(tracker).any(label => label is :output(_))
@@ -100,7 +99,7 @@ pub fn Guide.advise(edit self, tracker: Tracker) -> Advice {
 
   if may_speak and @rng.below(2) == 0 { return :listen }
   if @rng.choice(inputs.keys()) is some(input) { return :send(input) }
-  if may_speak or not was_silent { :listen } else { :stop }
+  if may_speak or tracker.history.last() != :silence { :listen } else { :stop }
 }
 
 // Takes note of an event that the tracker has just recorded, whether or not it was advised.

@@ -18,7 +18,9 @@ pub trait Component<Input, Output> {
 // so far. It fails with a Violation, or with the component's own failure. Patience is the longest
 // that any response may take.
 //
-// It goes on when everything is covered, since a fault may only show on a later visit.
+// It goes on when everything is covered, since a fault may only show on a later visit. After its
+// steps, it listens while a response may be owed and the last event wasn't a silence. A model may
+// always owe one, so it does that at most as many times again.
 pub fn Tester.run<State, Input, Output, C: Component<Input, Output>>(
   edit self,
   edit component: C,
@@ -48,16 +50,29 @@ pub fn Tester.run<State, Input, Output, C: Component<Input, Output>>(
       } else {
         @send(edit component, input)
       }
-      :listen => if component.receive(patience) is some(output) {
-        @record_output(output)
-      } else {
-        @record_silence()
-      }
+      :listen => @listen(edit component, patience)
       :stop => break
     }
   }
 
+  for _ in 0..steps {
+    if not choices.awaits_response(@tracker) { break }
+    @listen(edit component, patience)
+  }
+
   @summary()
+}
+
+fn Tester.listen<State, Input, Output, C: Component<Input, Output>>(
+  edit self,
+  edit component: C,
+  patience: Duration,
+) fails Violation<State, Input, Output> | C.Failure {
+  if component.receive(patience) is some(output) {
+    @record_output(output)
+  } else {
+    @record_silence()
+  }
 }
 
 // Every input of a run is sent from here, so that each is proved to be permitted.
