@@ -19,8 +19,17 @@ pub data Violation<State, Input, Output> {
 // be judged. That's a mistake in the test, and not in the component.
 pub data ForbiddenInput<Input> { input: Input, permitted: List<Input> }
 
-// Each of the model's transitions is in one of these lists. An explanation is a path through the
-// model that accounts for everything that was recorded.
+// An untested transition on an input. Its first state was possible at some moments, and the input
+// was withheld at every one of them.
+pub data HeldBack<State, Input, Output> {
+  transition: Transition<State, Input, Output>,
+  // The possible states that didn't take the input at the first of those moments. If they all took
+  // it, these are the ones that owed a response.
+  by: List<State>,
+}
+
+// Each of the model's transitions is in one of the first three lists. An explanation is a path
+// through the model that accounts for everything that was recorded.
 pub data Summary<State, Input, Output> {
   // Every explanation uses these.
   definite: List<Transition<State, Input, Output>>,
@@ -28,6 +37,8 @@ pub data Summary<State, Input, Output> {
   possible: List<Transition<State, Input, Output>>,
   // No explanation uses these.
   untested: List<Transition<State, Input, Output>>,
+  // These are untested too, and the tester was never free to try them.
+  held_back: List<HeldBack<State, Input, Output>> = [],
 }
 
 Response<Output: Shown> is Shown {

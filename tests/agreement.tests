@@ -1,6 +1,6 @@
-import livespec { Event, ForbiddenInput, Response, Summary, Tester, Violation }
+import livespec { Event, ForbiddenInput, HeldBack, Response, Summary, Tester, Violation }
 import random
-import ./plain { History, PlainModel, random_model }
+import ./plain { History, Move, PlainModel, random_model }
 
 type Subject = Tester<Int, Int, Int>
 
@@ -49,7 +49,7 @@ test "the tester agrees with a search through every explanation" (seed: u64) {
 
       expect tester.history() == history
       expect tester.possible_states().sorted() == model.states(history)
-      expect tester.summary() == plain_summary(model, earlier + [history])
+      expect tester.summary() == plain_summary(model, earlier + [history], interrupts)
     }
   }
 }
@@ -105,7 +105,8 @@ fn check_verdict(
 }
 
 // An explanation of several runs has an explanation of each, chosen freely.
-fn plain_summary(model: PlainModel, runs: [History]) -> Summary<Int, Int, Int> {
+fn plain_summary(model: PlainModel, runs: [History], interrupts: Bool) -> Summary<Int, Int, Int> {
+  moments = runs.flat_map(run => List.filled_by(run.size + 1, size => copy run[..size]))
   var summary = Summary<Int, Int, Int> { definite: [], possible: [], untested: [] }
   for move in model.moves {
     endings = runs.map(run => model.endings(run, move))
@@ -115,8 +116,27 @@ fn plain_summary(model: PlainModel, runs: [History]) -> Summary<Int, Int, Int> {
       summary.possible.push(move)
     } else {
       summary.untested.push(move)
+      if holders(model, moments, interrupts, move) is some(by) {
+        summary.held_back.push(HeldBack { transition: move, by })
+      }
     }
   }
 
   summary
+}
+
+// The states that hold a move back, or none if it isn't held back. A moment is the history so far.
+fn holders(model: PlainModel, moments: [History], interrupts: Bool, move: Move) -> List<Int>? {
+  :input(input) = move.action else return none
+  chances = moments.filter(moment => model.states(moment).has(move.from))
+  first = try chances.first()
+  for moment in chances {
+    is_permitted = model.states(moment).all(state => model.takes(state, input))
+    if is_permitted and (interrupts or not model.awaits_response(moment)) { return none }
+  }
+
+  as_met = [0] + model.moves.flat_map(other => [other.from, other.to])
+  states = model.states(first).sorted_by(state => as_met.find(state) else panic("it was reached"))
+  unready = states.filter(state => not model.takes(state, input))
+  if unready.is_empty() { states.filter(state => model.owes(state)) } else { unready }
 }
