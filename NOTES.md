@@ -1,9 +1,7 @@
 # Notes
 
 ## Open questions about the spec
-The spec leaves these open. The first two can hurt a user, and tests/limits.tests shows each.
-- **Should an input be given up because of a hidden move that may never happen?** Today it is. If a server may crash unseen into a state that takes no input, none is ever sent, and `run` passes with nothing covered. The alternatives are to refuse such a model, or to send the input and call what follows inconclusive.
-- **Should `interrupts: false` hold inputs back for ever?** Today it does, if a response may always be owed and the component never falls silent, as with a heartbeat. `run` then passes with the inputs untested. The alternative is to send one after a while, and risk its crossing a response.
+The spec leaves these open.
 - **Which states owe a response?** One that has an output, or a hidden move to a state that owes one, unless the model allows it to be silent. So a loop of hidden moves with a way out to an output owes it, and a loop with none doesn't.
 - **Does a silence show that hidden moves have been taken?** No. It only rules out the states that owe a response.
 - **May the tester send an input that only some possible states take?** No. The model doesn't say what the others would do, so nothing after it could be judged. A state takes an input if it has a transition for it. Otherwise it takes it only if it has no output and no `allow_silence`, and has a hidden move to a state that takes it.
@@ -17,6 +15,7 @@ The spec leaves these open. The first two can hurt a user, and tests/limits.test
 4. A failure lists exactly the responses that would have been accepted.
 5. I'm never told to send an input that my component might not be ready for, whichever of the model's choices it makes.
 6. A transition that my component never takes doesn't keep the tester from trying the others, unless rule 5 or `interrupts: false` holds their inputs back.
+7. A transition is never called held back if the tester was at any time free to try it.
 
 ## Other rules
 - A transition that's added twice counts once.
@@ -26,6 +25,8 @@ The spec leaves these open. The first two can hurt a user, and tests/limits.test
 - A history, in a Violation too, goes back to the last restart. The tester never asks for a restart, except by advising `:stop`.
 - The tester aims to listen once in each state that may be silent, to catch stray outputs, and again if that silence turns out to have been in another state. Silences aren't in the summary.
 - With `interrupts: false`, one silence frees the next input, even if a hidden move may since have led to a state that owes a response. Otherwise the tester could listen forever to a silent component.
+- What's held back goes by the states that were possible at each moment, even if later events rule one out. It's kept across restarts, and doesn't depend on whether `next_step` was called.
+- A transition whose first state was never possible is just untested, even if only a held-back one leads there.
 - States, inputs and outputs are listed in the order that the model met them, and silence comes last.
 - `run` goes on at random once everything is covered, and its last step always listens.
 - If the component's `send` fails, the input isn't recorded, though it may have arrived. Restart before going on.

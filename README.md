@@ -68,10 +68,15 @@ model.input("closed", "log in", "active")
 | `record_input(input)` | Fails with `ForbiddenInput` unless every possible state takes the input. |
 | `record_output(output)`, `record_silence()` | Fail with a `Violation` unless some possible state allows it. |
 | `record_restart()` | Says that you've put the component back at its start. Coverage is kept. |
-| `summary()` | Sorts the transitions into `definite`, `possible` and `untested`. |
+| `summary()` | Sorts the transitions into `definite`, `possible` and `untested`, and lists those that were `held_back`. |
 | `possible_states()`, `permitted_inputs()`, `allowed_responses()`, `history()` | Say where the test stands. |
 
 **A run that passes may have tested little, so check the summary.** `run` never restarts the component, and it passes if a response is still owed when its extra listens are used up.
+
+**The summary says which inputs were held back.** An input is *withheld* while a possible state doesn't take it, or while `interrupts: false` says to wait, even if that's for ever. The *moments* of a test are its start, and just after each recorded event or restart. An untested transition on an input is *held back* if its first state was possible at some moments, and its input was withheld at every one of them. It's held back *by* the possible states that didn't take the input at the first of those, or, if all took it, by those that owed a response. Each item of `held_back` has the `transition` and the states that it's held back `by`, all in the model's order. Those transitions are in `untested` too, and print like this.
+```text
+  untested: up -- input ping --> up (held back by crashed)
+```
 
 **Record events in the order that the component saw them.** `run` reads any output that's waiting before it sends. But over a pipe or a network, an output can cross an input on the way. Either allow for that in the model, or pass `interrupts: false`, which holds inputs back while a response may be owed, even if that's always. An unprompted output that crosses an input always needs the model to allow for it.
 

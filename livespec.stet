@@ -10,6 +10,7 @@ part src/model, src/reports, src/running
 import ./src/choices
 import ./src/explanations { Path, explains, is_possible, takes_edge }
 import ./src/guide { Advice, Guide }
+import ./src/holds { Holds }
 import ./src/machine { Edge, Label, Machine, owes_response }
 import ./src/tracker { Tracker, candidates_are_the_possible_states }
 
@@ -22,6 +23,7 @@ pub type Tester<State: Key + Copy + Owned, Input: Key + Copy + Owned, Output: Ke
   model: Model<State, Input, Output>,
   tracker: Tracker,
   guide: Guide,
+  holds: Holds,
 }
   claim @tracker.machine.is_built_from(@model.edges.keys(), @model.excuses())
   claim every label in @tracker.history { @model.can_observe(label) }
@@ -120,7 +122,8 @@ pub fn Tester.new(
 
   tracker = Tracker.new(model.machine())
   guide = Guide.new(tracker.machine, seed, interrupts)
-  Tester { model, tracker, guide }
+  holds = Holds.new(tracker, interrupts)
+  Tester { model, tracker, guide, holds }
 }
 
 // Suggests a step toward a transition that isn't definitely covered, or a random one if none can be
@@ -315,7 +318,16 @@ pub fn Tester.summary(self) -> Summary<State, Input, Output> {
     }
   }
 
+  summary.held_back = @held_back()
   summary
+}
+
+fn Tester.held_back(self) -> List<HeldBack<State, Input, Output>> {
+  transitions = @model.transitions()
+  @holds.list(@tracker).map(hold => HeldBack<State, Input, Output> {
+    transition: transitions[hold.id],
+    by: hold.by.map(state => @model.states.key_at(state)),
+  })
 }
 
 fn Tester.record_permitted_input(edit self, number: Size) {
@@ -331,6 +343,7 @@ fn Tester.record(edit self, label: Label) -> Bool {
 
   if not @tracker.record(label) { return false }
   @guide.follow(@tracker, label)
+  @holds.note(@tracker, @guide.interrupts)
   true
 }
 

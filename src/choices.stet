@@ -56,10 +56,7 @@ pub fn awaits_response(tracker: Tracker) -> Bool {
   claim result == (is_in_debt(tracker) and tracker.history.last() != :silence)
 
   if tracker.history.last() == :silence { return false }
-  machine = tracker.machine
-  tracker.candidates.any(
-    (state, _) => not machine.outgoing[state].any(id => machine.edges[id].label is :silence)
-  )
+  tracker.candidates.any((state, _) => tracker.machine.owes(state))
 }
 
 // Every state that's consistent with the whole history takes the input.
@@ -94,6 +91,11 @@ pub fn permitted_inputs(tracker: Tracker) -> Set<Size> {
   }
 
   permitted
+}
+
+// The inputs that the tester is free to send. It withholds the others.
+pub fn free_inputs(tracker: Tracker, interrupts: Bool) -> Set<Size> {
+  if not interrupts and awaits_response(tracker) { Set() } else { permitted_inputs(tracker) }
 }
 
 // Each possible state drifts to an anchor, which is then possible too, and takes all that it does.

@@ -114,19 +114,31 @@ spec fn Machine.is_noted(self, edge: Edge, reached: Set<Size>, inputs: Set<Size>
   }
 }
 
+// Those of the states that take an input. No hidden move may lead out of them.
+pub fn Machine.takers(self, states: Set<Size>, input: Size) -> Set<Size> {
+  var takers = Set<Size>()
+  var pending =
+    states.keys().filter(state => @outgoing[state].any(id => @edges[id].label == :input(input)))
+
+  while pending.pop() is some(state) {
+    if states.has(state) and takers.add(state) { pending.extend(@forced_sources[state]) }
+  }
+
+  takers
+}
+
 // Marks one state in each resting group, in which hidden moves lead from each state to all, and
 // never out.
-fn anchors(edges: [Edge], state_count: Size) -> List<Bool> {
-  proved require fits(edges, state_count)
-  claim result.size == state_count and anchors_every_state(edges, result)
+fn anchors(sources: [List<Size>], edges: ProofOnly<List<Edge>>) -> List<Bool> {
+  proved require are_sources(edges, sources)
+  claim result.size == sources.size and anchors_every_state(edges, result)
 
-  sources = hidden_sources(edges, state_count)
-  states = List.filled_by(state_count, state => Size(state))
+  states = List.filled_by(sources.size, state => Size(state))
 
   // No pick drifts to an earlier one. So if they're tried again from the last, all that drift to
   // another are left out.
-  picks = destinations(sources, states, proof_only(edges)).reversed()
-  kept = destinations(sources, picks, proof_only(edges))
+  picks = destinations(sources, states, edges).reversed()
+  kept = destinations(sources, picks, edges)
   prove every state in states {
     every pick in picks {
       every anchor in kept {
@@ -142,7 +154,7 @@ fn anchors(edges: [Edge], state_count: Size) -> List<Bool> {
   prove every state in states { drifts_to_any(edges, state, picks) }
   prove every state in states { drifts_to_any(edges, state, kept) }
 
-  var is_anchor = List.filled(state_count, false)
+  var is_anchor = List.filled(sources.size, false)
   for state in kept { is_anchor[state] = true }
   is_anchor
 }

@@ -17,6 +17,8 @@ pub type Machine {
   pub readonly outgoing: List<List<Size>>,
   // The states that a component needn't leave unseen. The hidden moves of the others are forced.
   pub readonly choosers: BitSet,
+  // For each state, the states that have a forced move to it.
+  forced_sources: List<List<Size>>,
   // Which states are enough to ask, to find the inputs that are safe to send.
   pub readonly is_anchor: List<Bool>,
   pub readonly tours: Tours,
@@ -104,9 +106,15 @@ pub fn Machine.new(transitions: [Edge], is_excused: [Bool]) -> Machine {
   for id, edge in edges { outgoing[edge.from].push(id) }
   choosers = choosing_states(transitions, is_excused)
   forced_moves = edges.filter(edge => edge.label is :hidden and not choosers.has(edge.from))
-  is_anchor = anchors(forced_moves, owes.size)
+  forced_sources = hidden_sources(forced_moves, owes.size)
+  is_anchor = anchors(forced_sources, proof_only(forced_moves))
   tours = Tours.new(hidden_sources(edges, owes.size))
-  Machine { edges, outgoing, choosers, is_anchor, tours }
+  Machine { edges, outgoing, choosers, forced_sources, is_anchor, tours }
+}
+
+// The state owes a response, which is why it has no edge for a silence.
+pub fn Machine.owes(self, state: Size) -> Bool {
+  not @outgoing[state].any(id => @edges[id].label is :silence)
 }
 
 fn choosing_states(transitions: [Edge], is_excused: [Bool]) -> BitSet {

@@ -87,11 +87,16 @@ ForbiddenInput<Input: Shown> is Shown {
 }
 
 // The totals, and a line for each transition that isn't definitely covered.
-Summary<State: Shown, Input: Shown, Output: Shown> is Shown {
+Summary<State: Shown + Key + Copy, Input: Shown + Key + Copy, Output: Shown + Key + Copy> is Shown {
   fn text(self) -> Text {
     var text = "{@definite.size} definite, {@possible.size} possible, {@untested.size} untested"
     for transition in @possible { text.add("\n  possible: {transition}") }
-    for transition in @untested { text.add("\n  untested: {transition}") }
+    holders = Map.of(@held_back, held => (held.transition, listed(held.by)))
+    for transition in @untested {
+      text.add("\n  untested: {transition}")
+      if holders.get(transition) is some(states) { text.add(" (held back by {states})") }
+    }
+
     text
   }
 }

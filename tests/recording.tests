@@ -94,7 +94,7 @@ test "the reports can be printed" {
       possible: paid -- hidden --> jammed
       untested: idle -- input kick --> idle
       untested: brewing -- output tea --> idle
-      untested: jammed -- input kick --> refunding
+      untested: jammed -- input kick --> refunding (held back by brewing)
       untested: refunding -- output refund --> idle
     """
 }
