@@ -1,5 +1,6 @@
 // What may happen next, given the states that are still possible.
 
+import bitset { BitSet }
 import ./explanations { is_possible }
 import ./machine { Edge, Label, drift_stays_inside, drifts_join, drifts_to }
 import ./tracker { Tracker, candidates_are_the_possible_states, hidden_moves_lead_to_candidates }
@@ -74,13 +75,14 @@ pub fn permitted_inputs(tracker: Tracker) -> Set<Size> {
 
   machine = tracker.machine
   anchors = tracker.candidates.keys().filter(state => machine.is_anchor[state])
-  var permitted = machine.inputs_taken(anchors[0])
+  var permitted = Set.of(machine.inputs_taken(anchors[0]))
   for at in 1..anchors.size {
     invariant every input: Size {
       permitted.has(input) == every anchor in anchors[..at] { machine.takes_input(anchor, input) }
     }
 
-    permitted.retain_all(machine.inputs_taken(anchors[at]))
+    taken = BitSet.of(machine.inputs_taken(anchors[at]))
+    permitted.retain(input => taken.has(input))
   }
 
   proof candidates_are_the_possible_states(tracker)

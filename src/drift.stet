@@ -44,15 +44,15 @@ pub spec fn anchors_every_state(edges: [Edge], is_anchor: [Bool]) -> Bool {
   }
 }
 
-// The inputs that a state takes, at once or after forced moves.
-pub fn Machine.inputs_taken(self, state: Size) -> Set<Size> {
+// The inputs that a state takes, at once or after forced moves. One may be listed more than once.
+pub fn Machine.inputs_taken(self, state: Size) -> List<Size> {
   spec forced = @forced_moves()
 
   require state < @outgoing.size
   claim every input: Size { result.has(input) == @takes_input(state, input) }
 
   proof drifts_to_itself(forced, state)
-  var reached = Set.of([state]), inputs = Set<Size>(), done = 0
+  var reached = Set.of([state]), inputs = List<Size>(), done = 0
   while done < reached.size {
     invariant 0 <= done <= reached.size and reached.has(state)
     invariant every other in reached { other < @outgoing.size and drifts_to(forced, state, other) }
@@ -90,7 +90,7 @@ pub fn Machine.inputs_taken(self, state: Size) -> Set<Size> {
       }
 
       if is_forced { reached.add(edge.to) }
-      if edge.label is :input(input) { inputs.add(input) }
+      if edge.label is :input(input) { inputs.push(input) }
     }
 
     proof pigeonhole_in_range(reached.keys(), other => other, 0, @outgoing.size)
@@ -106,7 +106,7 @@ pub fn Machine.inputs_taken(self, state: Size) -> Set<Size> {
 }
 
 // The search has what this edge adds to it.
-spec fn Machine.is_noted(self, edge: Edge, reached: Set<Size>, inputs: Set<Size>) -> Bool {
+spec fn Machine.is_noted(self, edge: Edge, reached: Set<Size>, inputs: [Size]) -> Bool {
   match edge.label {
     :hidden => @choosers.has(edge.from) or reached.has(edge.to)
     :input(input) => inputs.has(input)
