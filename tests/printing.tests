@@ -12,3 +12,52 @@ test "a stray line ending can be seen in a violation, which holds it as it was g
   expect report
     == `unexpected output 250 OK\r\n; allowed: output 250 OK; possible states: asked; history: none`
 }
+
+// A piece of a value, and how a report shows it.
+table Piece       | raw: Str | shown: Str {
+  line_feed       | "\n"     | `\n`
+  carriage_return | "\r"     | `\r`
+  tab             | "\t"     | `\t`
+  backslash       | `\`      | `\`
+  letter          | "n"      | "n"
+  quote           | "\""     | "\""
+  space           | " "      | " "
+  accent          | "é"      | "é"
+  form_feed       | "\u{c}"  | "\u{c}"
+}
+
+test "every report shows each of its values on one line, and otherwise as it is" (
+  pieces: List<Piece>,
+) {
+  raw = pieces.map(piece => piece.raw).join("")
+  shown = pieces.map(piece => piece.shown).join("")
+
+  var model = Model<Text, Text, Text>.new("a{raw}")
+  model.input("a{raw}", "go{raw}", "b{raw}")
+  model.output("b{raw}", "ok{raw}", "c{raw}")
+  model.output("c{raw}", "bye{raw}", "a{raw}")
+  model.hidden("c{raw}", "d{raw}")
+  model.input("d{raw}", "stop{raw}", "a{raw}")
+
+  var tester = Tester.new(model), reports = List<Text>()
+  tester.record_input("no{raw}") catch refusal { reports.push("{refusal}") }
+  tester.record_input("go{raw}")
+  tester.record_output("ok{raw}")
+  tester.record_output("odd{raw}") catch violation { reports.push("{violation}") }
+  reports.push("{tester.summary()}")
+  expect reports.join("\n") == """
+    not every possible state takes input no{shown} (permitted: go{shown})
+    unexpected output odd{shown}; allowed: output bye{shown}, silence; possible states: c{shown}, d{shown}; history: input go{shown}, output ok{shown}
+    2 definite, 1 possible, 2 untested
+      possible: c{shown} -- hidden --> d{shown}
+      untested: c{shown} -- output bye{shown} --> a{shown}
+      untested: d{shown} -- input stop{shown} --> a{shown} (held back by c{shown})
+    """
+
+  // The parts of a report can be printed too.
+  expect "{tester.history()[0]}" == "input go{shown}"
+    and "{tester.history()[1]}" == "output ok{shown}"
+  expect "{tester.allowed_responses()[0]}" == "output bye{shown}"
+  expect "{tester.summary().held_back[0]}"
+    == "d{shown} -- input stop{shown} --> a{shown} (held back by c{shown})"
+}
