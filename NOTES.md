@@ -28,5 +28,6 @@ The spec leaves these open.
 - What's held back goes by the states that were possible at each moment, even if later events rule one out. It's kept across restarts, and doesn't depend on whether `next_step` was called.
 - A transition whose first state was never possible is just untested, even if only a held-back one leads there.
 - States, inputs and outputs are listed in the order that the model met them, and silence comes last.
+- A report doesn't escape a backslash, so a real `\n` of two characters prints like a line feed. A record or a variant is first printed in Stet's own way, which shows a carriage return in its text as `\x0d` and a tab as `\x09`.
 - `run` goes on at random once everything is covered, and its last step always listens.
 - If the component's `send` fails, the input isn't recorded, though it may have arrived. Restart before going on.

@@ -32,7 +32,7 @@ fn main() {
 3 definite, 0 possible, 1 untested
   untested: heating -- output empty --> off
 ```
-If the kettle never answered, `run` would fail with a `Violation`. It holds what was `observed`, the responses that were `allowed`, the `states` that were possible and the `history`. demo/main.stet shows one, and has a component that speaks unprompted.
+If the kettle never answered, `run` would fail with a `Violation`. It holds what was `observed`, the responses that were `allowed`, the `states` that were possible and the `history`. demo/main.stet shows one, and has a component that speaks unprompted. A printed report shows a line feed, a carriage return or a tab in one of your values as `\n`, `\r` or `\t`. The values that it holds are as you gave them.
 
 ## Describing a model
 States, inputs and outputs can be of any types that can be a Map's keys. Outputs are compared with `==`, so leave out timestamps and the like before you relay one.

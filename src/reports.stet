@@ -44,7 +44,7 @@ pub data Summary<State, Input, Output> {
 Response<Output: Shown> is Shown {
   fn text(self) -> Text {
     match self {
-      :output(output) => "output {output}"
+      :output(output) => "output {escaped(output)}"
       :silence => "silence"
     }
   }
@@ -53,8 +53,8 @@ Response<Output: Shown> is Shown {
 Event<Input: Shown, Output: Shown> is Shown {
   fn text(self) -> Text {
     match self {
-      :input(input) => "input {input}"
-      :output(output) => "output {output}"
+      :input(input) => "input {escaped(input)}"
+      :output(output) => "output {escaped(output)}"
       :silence => "silence"
     }
   }
@@ -63,13 +63,17 @@ Event<Input: Shown, Output: Shown> is Shown {
 Transition<State: Shown, Input: Shown, Output: Shown> is Shown {
   fn text(self) -> Text {
     action = match @action {
-      :input(input) => "input {input}"
-      :output(output) => "output {output}"
+      :input(input) => "input {escaped(input)}"
+      :output(output) => "output {escaped(output)}"
       :hidden => "hidden"
     }
 
-    "{@from} -- {action} --> {@to}"
+    "{escaped(@from)} -- {action} --> {escaped(@to)}"
   }
+}
+
+HeldBack<State: Shown, Input: Shown, Output: Shown> is Shown {
+  fn text(self) -> Text { "{@transition} (held back by {listed(@by)})" }
 }
 
 // It's one line, since the log of an uncaught failure would escape line breaks.
@@ -82,7 +86,7 @@ Violation<State: Shown, Input: Shown, Output: Shown> is Shown {
 
 ForbiddenInput<Input: Shown> is Shown {
   fn text(self) -> Text {
-    "not every possible state takes input {@input} (permitted: {listed(@permitted)})"
+    "not every possible state takes input {escaped(@input)} (permitted: {listed(@permitted)})"
   }
 }
 
@@ -91,10 +95,10 @@ Summary<State: Shown + Key + Copy, Input: Shown + Key + Copy, Output: Shown + Ke
   fn text(self) -> Text {
     var text = "{@definite.size} definite, {@possible.size} possible, {@untested.size} untested"
     for transition in @possible { text.add("\n  possible: {transition}") }
-    holders = Map.of(@held_back, held => (held.transition, listed(held.by)))
+    held_lines = Map.of(@held_back, held => (held.transition, "{held}"))
     for transition in @untested {
-      text.add("\n  untested: {transition}")
-      if holders.get(transition) is some(states) { text.add(" (held back by {states})") }
+      line = held_lines.get(transition) else "{transition}"
+      text.add("\n  untested: {line}")
     }
 
     text
@@ -102,5 +106,10 @@ Summary<State: Shown + Key + Copy, Input: Shown + Key + Copy, Output: Shown + Ke
 }
 
 fn listed<T: Shown>(items: [T]) -> Text {
-  if items.is_empty() { "none" } else { items.map(item => "{item}").join(", ") }
+  if items.is_empty() { "none" } else { items.map(item => escaped(item)).join(", ") }
+}
+
+// Backslashes are left alone, so it does no harm to escape a text twice.
+fn escaped<T: Shown>(value: T) -> Text {
+  "{value}".replace("\n", `\n`).replace("\r", `\r`).replace("\t", `\t`)
 }
