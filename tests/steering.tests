@@ -1,5 +1,6 @@
 import livespec { Model, Step, Tester }
 import random
+import ./parrot { Parrot }
 import ./plain { Move, random_model }
 
 type Subject = Tester<Int, Int, Int>
@@ -241,4 +242,18 @@ test "once everything is covered, it goes on with every input" {
   }
 
   expect sent == Set.of([0, 1, 2])
+}
+
+test "it follows a hidden move with something that only its far end allows" {
+  var model = Model<Text, Text, Text>.new("home")
+  model.input("home", "go", "a")
+  model.input("home", "direct", "b")
+  model.hidden("a", "b")
+  model.input("b", "probe", "home")
+  for state in ["a", "b"] {
+    for number in 0..50 { model.input(state, "n{number}", "home") }
+  }
+
+  var tester = Tester.new(model, each(0..40)), silent = Parrot {}
+  expect tester.run(edit silent, 200, 1s).definite.any(move => move.action is :hidden)
 }
