@@ -92,3 +92,21 @@ test "whatever few moves a model has to spare, each of the component's own is tr
   unused = List.filled_by(rng.between(1, 4), _ => random_unused(edit rng, real))
   expect untried(real, unused, seed) == []
 }
+
+test "it takes the long way round shortcuts that are held back" {
+  // The first three digits may time out, into states that act alike but have ten more inputs.
+  var unused = List<Move>()
+  for at in 0..3 {
+    expired = 100 + at
+    unused.push(Move { from: at, action: :hidden, to: expired })
+    for move in lock().filter(move => move.from == at) {
+      unused.push(Move { ..move, from: expired })
+    }
+
+    for input in 7..17 {
+      unused.push(Move { from: expired, action: :input(input), to: 12 })
+    }
+  }
+
+  expect untried(lock(), unused, each(0..3)) == []
+}
