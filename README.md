@@ -80,7 +80,7 @@ model.input("closed", "log in", "active")
 
 **Record events in the order that the component saw them.** `run` reads any output that's waiting before it sends. But over a pipe or a network, an output can cross an input on the way. Either allow for that in the model, or pass `interrupts: false`, which holds inputs back while a response may be owed, even if that's always. An unprompted output that crosses an input always needs the model to allow for it.
 
-Each possible state keeps about two bits for each transition and state of the model, and each step copies them. With 120,000 transitions and one possible state, a step takes about 10 µs, or more once the untested transitions are few and far away. With 8,000 transitions and some thousand possible states, it takes about 2 ms.
+Each possible state keeps about two bits for each transition and state of the model, and each step copies them. With 120,000 transitions and one possible state, a step takes about 10 µs, or more once the untested transitions are few and far away. With 8,000 transitions and some thousand possible states, it takes about 2 ms. When a transition is first withheld, the tester keeps a list of the possible states, and `summary()` searches that list once for each input that's still held back.
 
 ## What's proved
 An *explanation* is a path through the model that accounts for everything that was recorded, and a state is *possible* if one ends there.
@@ -94,6 +94,7 @@ An *explanation* is a path through the model that accounts for everything that w
 - Silence fails exactly when every possible state owes a response.
 - A `Violation` holds what was observed, exactly the responses that would have been accepted, exactly the possible states, and the history. `allowed_responses()` and `possible_states()` are exact too.
 - A transition is listed as definite exactly when every explanation uses it, as untested exactly when none does, and otherwise as possible.
+- A transition is in `held_back` exactly when it's held back, as defined above, and with exactly the states that it's held back by. So it's never there if the tester was at any time free to try it.
 
 **Inputs and advice**
 - An input is in `permitted_inputs()`, and `record_input` accepts it, exactly when every possible state takes it. `next_step` advises no other.
@@ -109,13 +110,13 @@ An *explanation* is a path through the model that accounts for everything that w
 - They're about calls that return or fail, and most don't rule out a panic. Some indexes, and the steering's own bookkeeping, are checked at run time.
 - The tracking works on numbers that stand for your values, and is proved for any model. `Model` and `Tester` are proved for Ints and for the demo's types. Your own release proves some of their inner conditions again for your types, which adds some seconds.
 - They go by what was recorded. No claim speaks of the calls that `run` makes to your component.
-- An input that a state only takes after hidden moves is assumed to wait for them.
+- An input that a state only takes by a hidden move is assumed to wait for it, and a component that has to move on is assumed not to go round a loop of hidden moves for ever.
 - Advice is only proved to be safe. Always advising `:listen` would meet those claims.
 
 ### What's only tested
 - **`run`'s dealings with the component:** that it takes all its steps, waits for all of the patience, reads a waiting output first, records just what passed, ends at the first failure or violation, listens last, and after its steps only listens, and only for what may be owed. It's run against components that are correct, faulty, slow or cut off, all in the same process.
-- **Steering:** that it reaches distant transitions, gets round those that never happen, listens in each quiet state and follows its seed. It's a heuristic, and doesn't promise to cover all that could be covered. It's slow where many moves that never happen can't be told from those that do, since it has to try them in combination. That `next_step` ends isn't proved.
-- **Speed:** that following hidden moves takes only a few passes over them, on lines, grids and loops of 2,000 states.
-- `Model.explore`, the printed reports, the order of the lists other than `transitions()`, `history()` and `possible_states()`, and that some response is always allowed.
+- **Steering:** that it reaches distant transitions, gets round those that never happen, follows a hidden move with something that shows it, listens in each quiet state and follows its seed. It's a heuristic, and doesn't promise to cover all that could be covered. It's slow where many moves that never happen can't be told from those that do, since it has to try them in combination. That `next_step` ends isn't proved.
+- **Speed:** that following hidden moves takes only a few passes over them, on lines, grids and loops of 2,000 states, and that holding thousands of transitions back doesn't slow a test much.
+- `Model.explore`, the printed reports and their escapes, the order of the lists other than `transitions()`, `history()` and `possible_states()`, that `held_back` repeats nothing, and that some response is always allowed.
 
-The tests also compare the verdicts, the permitted inputs and the coverage with a search through every explanation, on random models.
+The tests also compare the verdicts, the permitted inputs, the coverage and what's held back with a search through every explanation, on random models.

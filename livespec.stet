@@ -10,8 +10,9 @@ part src/model, src/reports, src/running
 import ./src/choices
 import ./src/explanations { Path, explains, is_possible, takes_edge }
 import ./src/guide { Advice, Guide }
-import ./src/holds { Holds }
-import ./src/machine { Edge, Label, Machine, owes_response }
+import ./src/holds { Hold, Holds, the_past_stays }
+import ./src/machine { Edge, Label, Machine, owes_response, taking_has_a_first_step }
+import ./src/moments { is_held_back }
 import ./src/tracker { Tracker, candidates_are_the_possible_states }
 
 // What to do next. After :stop, nothing more can happen until the component is restarted.
@@ -27,6 +28,12 @@ pub type Tester<State: Key + Copy + Owned, Input: Key + Copy + Owned, Output: Ke
 }
   claim @tracker.machine.is_built_from(@model.edges.keys(), @model.excuses())
   claim every label in @tracker.history { @model.can_observe(label) }
+  claim @holds.has_noted(
+    @tracker.machine,
+    @guide.interrupts,
+    @tracker.history,
+    @tracker.history.size + 1,
+  )
   claim every method {
     identical(@model, old @model) and @guide.interrupts == old @guide.interrupts
   }
@@ -92,6 +99,28 @@ spec fn Tester.lists_possible_states(self, states: [State]) -> Bool {
   every state: State {
     states.has(state) == (@model.states.position(state) is some(number) and @may_be_in(number))
   }
+}
+
+// These are just the transitions that are held back, each with just the states that hold it.
+spec fn Tester.lists_held_back(self, list: [HeldBack<State, Input, Output>]) -> Bool {
+  (every held in list {
+    any hold: Hold {
+      hold.is_right(@tracker, @guide.interrupts) and @names(hold, held)
+    }
+  })
+    and every id in 0..@model.edges.size {
+      if is_held_back(@tracker, @guide.interrupts, id) {
+        any held in list { @model.stands_for(@model.edges.key_at(id), held.transition) }
+      }
+    }
+}
+
+// The Hold is this HeldBack, with each value replaced by its number.
+spec fn Tester.names(self, hold: Hold, held: HeldBack<State, Input, Output>) -> Bool {
+  hold.id < @model.edges.size
+    and @model.stands_for(@model.edges.key_at(hold.id), held.transition)
+    and held.by.size == hold.by.size
+    and every at, state in held.by { @model.states.position(state) == hold.by[at] }
 }
 
 // It's the earlier tester after this one event, both for its verdicts and in what it shows.
@@ -217,6 +246,23 @@ pub fn Tester.permitted_inputs(self) -> List<Input> {
   claim every input: Input { result.has(input) == @permits(input) }
   claim every input in result { @is_ready_for(input) }
 
+  prove every input: Input {
+    if @permits(input) { @is_ready_for(input) }
+  } by {
+    number = @model.inputs.position(input) else 0
+    prove every state in 0..@model.states.size {
+      if @may_be_in(state) {
+        any edge in @model.edges.keys() {
+          edge.from == state
+            and (edge.label == :input(number)
+              or (edge.label is :hidden and not @tracker.machine.choosers.has(state)))
+        }
+      }
+    } by {
+      taking_has_a_first_step(@tracker.machine, state, number)
+    }
+  }
+
   choices.permitted_inputs(@tracker).keys().sorted().map(input => @model.inputs.key_at(input))
 }
 
@@ -305,6 +351,7 @@ pub fn Tester.summary(self) -> Summary<State, Input, Output> {
   }
 
   claim result.definite.size + result.possible.size + result.untested.size == @model.edges.size
+  claim @lists_held_back(result.held_back)
 
   usage = @tracker.usage()
   var summary = Summary<State, Input, Output> { definite: [], possible: [], untested: [] }
@@ -323,8 +370,10 @@ pub fn Tester.summary(self) -> Summary<State, Input, Output> {
 }
 
 fn Tester.held_back(self) -> List<HeldBack<State, Input, Output>> {
+  claim @lists_held_back(result)
+
   transitions = @model.transitions()
-  @holds.list(@tracker).map(hold => HeldBack<State, Input, Output> {
+  @holds.list(@tracker, proof_only(@guide.interrupts)).map(hold => HeldBack<State, Input, Output> {
     transition: transitions[hold.id],
     by: hold.by.map(state => @model.states.key_at(state)),
   })
@@ -343,6 +392,7 @@ fn Tester.record(edit self, label: Label) -> Bool {
 
   if not @tracker.record(label) { return false }
   @guide.follow(@tracker, label)
+  proof the_past_stays(@holds, @tracker.machine, @guide.interrupts, (old @tracker).history, label)
   @holds.note(@tracker, @guide.interrupts)
   true
 }

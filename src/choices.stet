@@ -44,11 +44,11 @@ fn open_labels(tracker: Tracker) -> Set<Label> {
   labels
 }
 
-// Some possible state owes a response, which is why it has no edge for a silence.
+// Some possible state owes a response.
 pub spec fn is_in_debt(tracker: Tracker) -> Bool {
   any state: Size {
     is_possible(tracker.machine.edges, tracker.history, state)
-      and not tracker.machine.edges.any(edge => edge.from == state and edge.label is :silence)
+      and not tracker.machine.may_be_silent(state)
   }
 }
 
@@ -72,8 +72,16 @@ pub spec fn is_permitted(tracker: Tracker, input: Size) -> Bool {
 // The inputs that every possible state takes, at once or after forced moves.
 pub fn permitted_inputs(tracker: Tracker) -> Set<Size> {
   claim every input: Size { result.has(input) == is_permitted(tracker, input) }
+  claim never panics
 
   machine = tracker.machine
+  proof hidden_moves_lead_to_candidates(tracker)
+  proof drift_stays_inside(
+    machine.forced_moves(),
+    tracker.candidates.keys(),
+    tracker.candidates.keys()[0],
+  )
+  prove any state in tracker.candidates.keys() { machine.is_anchor[state] }
   anchors = tracker.candidates.keys().filter(state => machine.is_anchor[state])
   var permitted = Set.of(machine.inputs_taken(anchors[0]))
   for at in 1..anchors.size {

@@ -114,14 +114,66 @@ spec fn Machine.is_noted(self, edge: Edge, reached: Set<Size>, inputs: [Size]) -
   }
 }
 
-// Those of the states that take an input. No hidden move may lead out of them.
-pub fn Machine.takers(self, states: Set<Size>, input: Size) -> Set<Size> {
-  var takers = Set<Size>()
-  var pending =
-    states.keys().filter(state => @outgoing[state].any(id => @edges[id].label == :input(input)))
+// No hidden move leads out of these states.
+pub spec fn Machine.is_closed(self, states: [Size]) -> Bool {
+  (every state in states { state < @outgoing.size }) and every edge in @edges {
+    if edge.label is :hidden and states.has(edge.from) { states.has(edge.to) }
+  }
+}
 
+// Those of the states that take an input.
+pub fn Machine.takers(self, states: [Size], input: Size) -> Set<Size> {
+  spec forced = @forced_moves()
+
+  proved require @is_closed(states)
+  claim every state in states { result.has(state) == @takes_input(state, input) }
+
+  var takers = Set<Size>(), unmarked = Set.of(states)
+  var pending =
+    states.filter(state => @outgoing[state].any(id => @edges[id].label == :input(input)))
+
+  prove every state in pending { @takes_input(state, input) } by { drifts_to_itself(forced, state) }
   while pending.pop() is some(state) {
-    if states.has(state) and takers.add(state) { pending.extend(@forced_sources[state]) }
+    invariant every other: Size {
+      states.has(other) == (unmarked.has(other) or takers.has(other))
+    }
+
+    invariant every other in pending { @takes_input(other, input) }
+    invariant every other in takers { @takes_input(other, input) }
+    invariant every edge in @edges {
+      if edge.label == :input(input) and states.has(edge.from) {
+        takers.has(edge.from) or pending.has(edge.from)
+      }
+    }
+
+    invariant every edge in forced {
+      if takers.has(edge.to) and states.has(edge.from) {
+        takers.has(edge.from) or pending.has(edge.from)
+      }
+    }
+
+    decreases (unmarked.size, pending.size)
+
+    if not unmarked.swap_remove(state) { continue }
+    prove every from in @forced_sources[state] { @takes_input(from, input) } by {
+      input_passes_back(self, from, state, input)
+    }
+
+    takers.add(state)
+    pending.extend(@forced_sources[state])
+  }
+
+  prove every state in states {
+    every edge in @edges {
+      every moves: Moves {
+        if edge.label == :input(input) and leads_unseen(forced, state, moves, edge.from) {
+          takers.has(state)
+        }
+      }
+    }
+  } by {
+    moves_stay_inside(forced, states, state, moves, edge.from)
+    moves_lead_back(forced, states, takers, state, moves, edge.from)
   }
 
   takers

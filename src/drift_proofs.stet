@@ -73,3 +73,62 @@ proof fn moves_stay_inside(edges: [Edge], states: [Size], from: Size, moves: Mov
 
   if moves is :move(id, rest) { moves_stay_inside(edges, states, edges[id].to, rest, to) }
 }
+
+// If marks pass back along every hidden move among some states, they pass back along any chain.
+proof fn moves_lead_back(
+  edges: [Edge],
+  states: [Size],
+  marked: Set<Size>,
+  from: Size,
+  moves: Moves,
+  to: Size,
+) {
+  require states.has(from) and every edge in edges {
+    if edge.label is :hidden and states.has(edge.from) {
+      states.has(edge.to) and (marked.has(edge.from) or not marked.has(edge.to))
+    }
+  }
+
+  require leads_unseen(edges, from, moves, to) and marked.has(to)
+  claim marked.has(from)
+
+  if moves is :move(id, rest) {
+    moves_lead_back(edges, states, marked, edges[id].to, rest, to)
+  }
+}
+
+proof fn input_passes_back(machine: Machine, from: Int, to: Int, input: Size) {
+  spec forced = machine.forced_moves()
+
+  require moves_unseen(forced, from, to) and machine.takes_input(to, input)
+
+  claim machine.takes_input(from, input)
+
+  a_move_is_a_drift(forced, from, to)
+  prove every edge in machine.edges {
+    if drifts_to(forced, to, edge.from) { drifts_to(forced, from, edge.from) }
+  } by {
+    drifts_join(forced, from, to, edge.from)
+  }
+}
+
+// A state that takes an input has an edge for it, or a forced move.
+pub proof fn taking_has_a_first_step(machine: Machine, state: Int, input: Size) {
+  spec forced = machine.forced_moves()
+
+  require machine.takes_input(state, input)
+
+  claim any edge in machine.edges {
+    edge.from == state
+      and (edge.label == :input(input)
+        or (edge.label is :hidden and not machine.choosers.has(state)))
+  }
+
+  prove every to: Int {
+    every moves: Moves {
+      if leads_unseen(forced, state, moves, to) {
+        state == to or any edge in forced { edge.from == state }
+      }
+    }
+  }
+}

@@ -25,6 +25,10 @@ pub type Machine {
 }
   claim @outgoing.size > 0 and fits(@edges, @outgoing.size)
   claim is_index(@outgoing, @edges)
+  claim @forced_sources.size == @outgoing.size and are_sources(@forced_moves(), @forced_sources)
+  claim every edge in @forced_moves() {
+    edge.to < @forced_sources.size and @forced_sources[edge.to].has(edge.from)
+  }
   claim @is_anchor.size == @outgoing.size and anchors_every_state(@forced_moves(), @is_anchor)
   claim @tours.group_of.size == @outgoing.size
 
@@ -112,8 +116,15 @@ pub fn Machine.new(transitions: [Edge], is_excused: [Bool]) -> Machine {
   Machine { edges, outgoing, choosers, forced_sources, is_anchor, tours }
 }
 
-// The state owes a response, which is why it has no edge for a silence.
+// Only a state that owes no response has an edge for a silence.
+pub spec fn Machine.may_be_silent(self, state: Int) -> Bool {
+  @edges.any(edge => edge.from == state and edge.label is :silence)
+}
+
 pub fn Machine.owes(self, state: Size) -> Bool {
+  proved require state < @outgoing.size
+  claim result == not @may_be_silent(state)
+
   not @outgoing[state].any(id => @edges[id].label is :silence)
 }
 

@@ -41,9 +41,11 @@ pub fn Tester.run<State, Input, Output, C: Component<Input, Output>>(
     not @allows(violation.observed) and @is_reported_by(violation, violation.observed)
   }
 
-  for step in 1..=steps {
+  for step in 0..steps {
+    invariant @tracker.history.size == (old @tracker).history.size + step
+
     // The last step listens, so that the last input's first response is checked too.
-    match if step == steps { Advice.listen } else { @guide.advise(@tracker) } {
+    match if step == steps - 1 { Advice.listen } else { @guide.advise(@tracker) } {
       // An output that's already waiting came before the input, and has to be judged that way.
       :send(input) => if component.receive(0s) is some(output) {
         @record_output(output)
@@ -55,7 +57,11 @@ pub fn Tester.run<State, Input, Output, C: Component<Input, Output>>(
     }
   }
 
-  for _ in 0..steps {
+  spec size = @tracker.history.size
+  for extra in 0..steps {
+    invariant @tracker.history.size == size + extra
+    invariant size == limit - steps or (extra == 0 and @tracker.history.last() == :silence)
+
     if not choices.awaits_response(@tracker) { break }
     @listen(edit component, patience)
   }
@@ -68,6 +74,11 @@ fn Tester.listen<State, Input, Output, C: Component<Input, Output>>(
   edit component: C,
   patience: Duration,
 ) fails Violation<State, Input, Output> | C.Failure {
+  claim @tracker.history.size == (old @tracker).history.size + Int(succeeds)
+  claim if fails Violation(violation) {
+    not @allows(violation.observed) and @is_reported_by(violation, violation.observed)
+  }
+
   if component.receive(patience) is some(output) {
     @record_output(output)
   } else {
