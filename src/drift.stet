@@ -179,8 +179,8 @@ pub fn Machine.takers(self, states: [Size], input: Size) -> Set<Size> {
   takers
 }
 
-// Marks one state in each resting group, in which hidden moves lead from each state to all, and
-// never out.
+// Marks one state in each resting group, in which these moves lead from each state to all, and
+// never out. They're the forced ones, so a state that has a choice is a group by itself.
 fn anchors(sources: [List<Size>], edges: ProofOnly<List<Edge>>) -> List<Bool> {
   proved require are_sources(edges, sources)
   claim result.size == sources.size and anchors_every_state(edges, result)
@@ -203,7 +203,6 @@ fn anchors(sources: [List<Size>], edges: ProofOnly<List<Edge>>) -> List<Bool> {
     drifts_join(edges, state, pick, anchor)
   }
 
-  prove every state in states { drifts_to_any(edges, state, picks) }
   prove every state in states { drifts_to_any(edges, state, kept) }
 
   var is_anchor = List.filled(sources.size, false)

@@ -114,21 +114,11 @@ proof fn input_passes_back(machine: Machine, from: Int, to: Int, input: Size) {
 
 // A state that takes an input has an edge for it, or a forced move.
 pub proof fn taking_has_a_first_step(machine: Machine, state: Int, input: Size) {
-  spec forced = machine.forced_moves()
-
   require machine.takes_input(state, input)
 
   claim any edge in machine.edges {
     edge.from == state
       and (edge.label == :input(input)
         or (edge.label is :hidden and not machine.choosers.has(state)))
-  }
-
-  prove every to: Int {
-    every moves: Moves {
-      if leads_unseen(forced, state, moves, to) {
-        state == to or any edge in forced { edge.from == state }
-      }
-    }
   }
 }

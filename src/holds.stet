@@ -57,7 +57,6 @@ pub fn Holds.note(edit self, tracker: Tracker, interrupts: Bool) {
   @update(tracker, interrupts)
   proof candidates_are_the_possible_states(tracker)
   proof hidden_moves_lead_to_candidates(tracker)
-  prove history[..history.size] == history
   prove are_possible(machine, history, tracker.candidates.keys())
   prove every id, chance in @chances {
     is_true_of(chance, machine, interrupts, history, history.size + 1, machine.edges[id])
@@ -66,6 +65,7 @@ pub fn Holds.note(edit self, tracker: Tracker, interrupts: Bool) {
   }
 }
 
+// Brings each edge's Chance up to date.
 fn Holds.update(edit self, tracker: Tracker, interrupts: Bool) {
   spec edges = tracker.machine.edges
   spec before = (old self).chances
@@ -101,7 +101,6 @@ fn Holds.update(edit self, tracker: Tracker, interrupts: Bool) {
   }
 
   for done, id in open {
-    invariant @chances.size == edges.size
     invariant every other, chance in @chances {
       if open[..done].has(other) {
         follows(chance, before[other], tracker.machine, interrupts, tracker.history, edges[other])

@@ -81,22 +81,6 @@ proof fn one_more_moment(
   require is_true_of(before, machine, interrupts, history, history.size, edge)
   require follows(chance, before, machine, interrupts, history, edge)
   claim is_true_of(chance, machine, interrupts, history, history.size + 1, edge)
-
-  prove history[..history.size] == history
-}
-
-proof fn chance_stays_true(
-  chance: Chance,
-  machine: Machine,
-  interrupts: Bool,
-  history: [Label],
-  label: Label,
-  edge: Edge,
-) {
-  require is_true_of(chance, machine, interrupts, history, history.size + 1, edge)
-  claim is_true_of(chance, machine, interrupts, history + [label], history.size + 1, edge)
-
-  prove every at in 0..=history.size { (history + [label])[..at] == history[..at] }
 }
 
 pub proof fn the_past_stays(
@@ -109,10 +93,6 @@ pub proof fn the_past_stays(
   require holds.has_noted(machine, interrupts, history, history.size + 1)
   claim holds.has_noted(machine, interrupts, history + [label], history.size + 1)
 
+  // All that's known of a moment is in terms of the history up to it.
   prove every at in 0..=history.size { (history + [label])[..at] == history[..at] }
-  prove every id, chance in holds.chances {
-    is_true_of(chance, machine, interrupts, history + [label], history.size + 1, machine.edges[id])
-  } by {
-    chance_stays_true(chance, machine, interrupts, history, label, machine.edges[id])
-  }
 }
