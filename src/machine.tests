@@ -28,6 +28,21 @@ test "every state has a restart, after the model's own transitions" {
   expect machine.outgoing[1].map(id => machine.edges[id].to) == [1, 0]
 }
 
+test "a state that may stay or speak is an anchor, and takes only its own inputs" {
+  chain = [
+    edge(0, :hidden, 1),
+    edge(1, :hidden, 2),
+    edge(2, :hidden, 3),
+    edge(2, :output(0), 0),
+    edge(3, :hidden, 4),
+    edge(4, :input(0), 0),
+  ]
+
+  machine = Machine.new(chain, [false, true, false, false, false])
+  expect machine.is_anchor == [false, true, true, false, true]
+  expect machine.takers([0, 1, 2, 3, 4], 0) == Set.of([3, 4])
+}
+
 type Small = Size where it < 6
 
 // More anchors would permit the same inputs, but each would cost a search in every step.
