@@ -32,7 +32,7 @@ fn main() {
 3 definite, 0 possible, 1 untested
   untested: heating -- output empty --> off
 ```
-If the kettle never answered, `run` would fail with a `Violation`. It holds what was `observed`, the responses that were `allowed`, the `states` that were possible and the `history`. demo/main.stet shows one, and has a component that speaks unprompted. A printed report shows a line feed, a carriage return or a tab in one of your values as `\n`, `\r` or `\t`. The values that it holds are as you gave them.
+If the kettle never answered, `run` would fail with a `Violation`. It holds what was `observed`, the responses that were `allowed`, the `states` that were possible and the `history`. demo/main.stet shows one, and has a component that speaks unprompted. Where one of your values would print a line feed, a carriage return or a tab, a report shows `\n`, `\r` or `\t`. The values that it holds are as you gave them.
 
 ## Describing a model
 States, inputs and outputs can be of any types that can be a Map's keys. Outputs are compared with `==`, so leave out timestamps and the like before you relay one.
@@ -78,7 +78,7 @@ model.input("closed", "log in", "active")
   untested: up -- input ping --> up (held back by crashed)
 ```
 
-**Record events in the order that the component saw them.** `run` reads any output that's waiting before it sends. But over a pipe or a network, an output can cross an input on the way. Either allow for that in the model, or pass `interrupts: false`, which holds inputs back while a response may be owed, even if that's always. An unprompted output that crosses an input always needs the model to allow for it.
+**Record events in the order that the component saw them.** `run` reads any output that's waiting before it sends. But over a pipe or a network, an output can cross an input on the way. Either allow for that in the model, or pass `interrupts: false`, which withholds inputs while a response may be owed, unless the last event was a silence. An unprompted output that crosses an input always needs the model to allow for it.
 
 Each possible state keeps about two bits for each transition and state of the model, and each step copies them. With 120,000 transitions and one possible state, a step takes about 10 µs, or more once the untested transitions are few and far away. With 8,000 transitions and some thousand possible states, it takes about 2 ms. When a transition is first withheld, the tester keeps a list of the possible states, and `summary()` searches that list once for each input that's still held back.
 
