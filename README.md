@@ -108,7 +108,7 @@ An *explanation* is a path through the model that accounts for everything that w
 
 ### Where the proofs stop
 - They're about calls that return or fail, and most don't rule out a panic. Some indexes, and the steering's own bookkeeping, are checked at run time.
-- The tracking works on numbers that stand for your values, and is proved for any model. `Model` and `Tester` are proved for Ints and for the demo's types. Your own release proves some of their inner conditions again for your types, which adds some seconds.
+- The tracking works on numbers that stand for your values, and is proved for any model. `Model` and `Tester` are proved for Ints and for the demo's types. Your own release proves some of their inner conditions again for your types, which can add most of a minute the first time.
 - They go by what was recorded. No claim speaks of the calls that `run` makes to your component.
 - An input that a state only takes by a hidden move is assumed to wait for it, and a component that has to move on is assumed not to go round a loop of hidden moves for ever.
 - Advice is only proved to be safe. Always advising `:listen` would meet those claims.
