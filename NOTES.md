@@ -7,6 +7,9 @@ The spec leaves these open.
 - **May the tester send an input that only some possible states take?** No. The model doesn't say what the others would do, so nothing after it could be judged. A state takes an input if it has a transition for it. Otherwise it takes it only if it has no output and no `allow_silence`, and has a hidden move to a state that takes it.
 - **May a component go round a loop of hidden moves for ever?** Not while an input waits. If the loop's states have no output and no `allow_silence`, they take whatever a way out of it leads to. A component that may spin there needs `allow_silence` on one of them.
 - **What if an output crosses an input on the way?** Events are judged in the order that they're recorded, so the model has to allow for that. `run` reads a waiting output before it sends, and with `interrupts: false` it waits for owed responses. Neither helps with an unprompted output that's still on its way.
+- **Does a restarting run avoid an input that ends the session, such as a quit?** No. It chooses inputs as a run does, so a fault that needs a long session is unlikely to show while the model offers a way out at every turn.
+- **What does a try do with an input that a run would withhold?** It listens while a response is awaited, and then leaves the input out if it's still not permitted. It never adds an input or changes their order, even where sending one again would get it back on track.
+- **What goes with a stretch of inputs that's left out?** The ticket doesn't say, so each way is tried: without the outputs and silences among and after those inputs, with just the silences, and with both.
 
 ## Rules that must always hold
 1. My component's output is rejected only when no state consistent with the whole history permits it, and then it always is.
@@ -16,18 +19,29 @@ The spec leaves these open.
 5. I'm never told to send an input that my component might not be ready for, whichever of the model's choices it makes.
 6. A transition that my component never takes doesn't keep the tester from trying the others, unless rule 5 or `interrupts: false` holds their inputs back.
 7. A transition is never called held back if the tester was at any time free to try it.
+8. A reported failure really happened. Its history is just what passed between the tester and my component since one start, and the model rejects what came next.
+9. Once a violation is seen, the run fails and reports it, whatever happens in the tries.
+10. My component is never sent an input that it might not be ready for, even in a try.
+11. A restart that's made for coverage doesn't hide a missing response. None comes straight after an input. None comes while a possible state owes a response and the last event wasn't a silence, unless the run has listened, since the last input or restart, as many times as the model has states.
+12. A transition that never happens doesn't put off a useful restart for ever, and restarts don't keep a fault that needs a long session from showing.
 
 ## Other rules
 - A transition that's added twice counts once.
 - A call that fails changes nothing, and isn't remembered. A caller who carries on after a Violation gets a summary of the accepted events.
 - An input that a state only takes by a hidden move is assumed to wait until the component gets to a transition for it.
 - An explanation may end with hidden moves, so those that could follow the last event are possibly covered.
-- A history, in a Violation too, goes back to the last restart. The tester never asks for a restart, except by advising `:stop`.
+- A history, in a Violation too, goes back to the last restart. Only a restarting run restarts the component. Otherwise the tester never asks for a restart, except by advising `:stop`.
 - The tester aims to listen once in each state that may be silent, to catch stray outputs, and again if that silence turns out to have been in another state. Silences aren't in the summary.
 - With `interrupts: false`, one silence frees the next input, even if a hidden move may since have led to a state that owes a response. Otherwise the tester could listen forever to a silent component.
 - What's held back goes by the states that were possible at each moment, even if later events rule one out. It's kept across restarts, and doesn't depend on whether `next_step` was called.
 - A transition whose first state was never possible is just untested, even if only a held-back one leads there.
 - States, inputs and outputs are listed in the order that the model met them, and silence comes last.
 - A report doesn't escape a backslash, so a real `\n` of two characters prints like a line feed. A record or a variant is first printed in Stet's own way, which shows a carriage return in its text as `\x0d` and a tab as `\x09`.
-- `run` goes on at random once everything is covered, and its last step always listens.
+- Either kind of run goes on at random once everything is covered, and its last step always listens.
 - If the component's `send` fails, the input isn't recorded, though it may have arrived. Restart before going on.
+- A restarting run makes no restart for the sake of a transition that no path from the start leads to.
+- It listens just before each restart that isn't a try's, so a stray output isn't dropped unheard. Only listens with the full patience count toward rule 11.
+- How long its sessions are carries over from one restarting run to the next, so many short runs still get restarts and long sessions.
+- A try plays a silence by listening until there is one, and does the same after its last input. It only listens for an output of the history if the model allows one then.
+- The tries after the first play parts of the shortest failure so far. Once the component has answered the same events in two ways, a miss proves nothing, so they're picked at random and all of them are used.
+- After the tries, the tester stands where the last one ended. Restart before going on.
