@@ -46,27 +46,41 @@ pub fn Tester.run<State, Input, Output, C: Component<Input, Output>>(
 
     // The last step listens, so that the last input's first response is checked too.
     match if step == steps - 1 { Advice.listen } else { @guide.advise(@tracker) } {
-      // An output that's already waiting came before the input, and has to be judged that way.
-      :send(input) => if component.receive(0s) is some(output) {
-        @record_output(output)
-      } else {
-        @send(edit component, input)
-      }
+      :send(input) => @offer(edit component, input)
       :listen => @listen(edit component, patience)
       :stop => break
     }
   }
 
-  spec size = @tracker.history.size
-  for extra in 0..steps {
+  @collect(edit component, steps, patience)
+  @summary()
+}
+
+// Listens while a response is awaited, at most this many times.
+fn Tester.collect<State, Input, Output, C: Component<Input, Output>>(
+  edit self,
+  edit component: C,
+  most: Size,
+  patience: Duration,
+) fails Violation<State, Input, Output> | C.Failure {
+  spec size = (old @tracker).history.size
+
+  claim @tracker.history.size <= size + most
+  claim if succeeds and @may_be_owed_response() and @tracker.history.last() != :silence {
+    @tracker.history.size == size + most and (old @tracker).history.last() != :silence
+  }
+
+  claim if fails Violation(violation) {
+    not @allows(violation.observed) and @is_reported_by(violation, violation.observed)
+  }
+
+  for extra in 0..most {
     invariant @tracker.history.size == size + extra
-    invariant size == limit - steps or (extra == 0 and @tracker.history.last() == :silence)
+    invariant extra == 0 or (old @tracker).history.last() != :silence
 
     if not choices.awaits_response(@tracker) { break }
     @listen(edit component, patience)
   }
-
-  @summary()
 }
 
 fn Tester.listen<State, Input, Output, C: Component<Input, Output>>(
@@ -83,6 +97,26 @@ fn Tester.listen<State, Input, Output, C: Component<Input, Output>>(
     @record_output(output)
   } else {
     @record_silence()
+  }
+}
+
+// Sends an input, unless an output is already waiting. That came first, and has to be judged that
+// way.
+fn Tester.offer<State, Input, Output, C: Component<Input, Output>>(
+  edit self,
+  edit component: C,
+  number: Size,
+) fails Violation<State, Input, Output> | C.Failure {
+  proved require choices.is_permitted(@tracker, number)
+  claim @tracker.history.size == (old @tracker).history.size + Int(succeeds)
+  claim if fails Violation(violation) {
+    not @allows(violation.observed) and @is_reported_by(violation, violation.observed)
+  }
+
+  if component.receive(0s) is some(output) {
+    @record_output(output)
+  } else {
+    @send(edit component, number)
   }
 }
 
