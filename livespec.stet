@@ -5,7 +5,7 @@
 
 pub module
 
-part src/model, src/reports, src/running
+part src/model, src/reports, src/running, src/restarting
 
 import ./src/choices
 import ./src/explanations { Path, explains, is_possible, takes_edge }
