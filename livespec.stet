@@ -13,6 +13,7 @@ import ./src/guide { Advice, Guide }
 import ./src/holds { Hold, Holds, the_past_stays }
 import ./src/machine { Edge, Label, Machine, owes_response, taking_has_a_first_step }
 import ./src/moments { is_held_back }
+import ./src/pacer { Pacer }
 import ./src/tracker { Tracker, candidates_are_the_possible_states }
 
 // What to do next. After :stop, nothing more can happen until the component is restarted.
@@ -25,6 +26,7 @@ pub type Tester<State: Key + Copy + Owned, Input: Key + Copy + Owned, Output: Ke
   tracker: Tracker,
   guide: Guide,
   holds: Holds,
+  pacer: Pacer,
 }
   claim @tracker.machine.is_built_from(@model.edges.keys(), @model.excuses())
   claim every label in @tracker.history { @model.can_observe(label) }
@@ -152,7 +154,8 @@ pub fn Tester.new(
   tracker = Tracker.new(model.machine())
   guide = Guide.new(tracker.machine, seed, interrupts)
   holds = Holds.new(tracker, interrupts)
-  Tester { model, tracker, guide, holds }
+  pacer = Pacer.new(model.edges.size)
+  Tester { model, tracker, guide, holds, pacer }
 }
 
 // Suggests a step toward a transition that isn't definitely covered, or a random one if none can be

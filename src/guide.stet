@@ -43,7 +43,7 @@ pub type Guide {
   detour: Size = 0,
   last_detour: Size = 0,
   // No target can be reached, which only a restart can change.
-  is_exhausted: Bool = false,
+  pub readonly is_exhausted: Bool = false,
 }
   claim every method { @interrupts == old @interrupts }
 
@@ -135,6 +135,16 @@ pub fn Guide.follow(edit self, tracker: Tracker, label: Label) {
     @route = none
   }
 }
+
+// How many edges the route has, or 0 if there's none.
+pub fn Guide.route_size(self) -> Size { @route?.edges.size else 0 }
+
+// Counts any route as missed, or the session after a restart would begin with the same one.
+pub fn Guide.abandon_route(edit self, tracker: Tracker) {
+  if @route is not none { @give_up(tracker.machine, tracker.usage()) }
+}
+
+pub fn Guide.set_detour(edit self, steps: Size) { @detour = steps }
 
 // A silence isn't a transition, but listening once in each quiet state catches stray outputs.
 fn is_target(machine: Machine, usage: Usage, id: Size) -> Bool {

@@ -45,20 +45,24 @@ fn mail_steps() -> List<(Str, List<Str>, List<Str>)> {
   ]
 }
 
+// How a server departs from its model.
+pub type Fault = no_fault | fails_get(Int) | stalls_in_second_session
+
 // Follows a model that has no hidden moves, and keeps what passed in each of its sessions. It takes
 // the first transition that it may, unless it has an rng.
 pub data Server {
   moves: List<Transition<Text, Text, Text>>,
   state: Text,
+  fault: Fault,
   rng: random.Rng? = none,
   can_restart: Bool = true,
   session: Session = [],
   earlier: List<Session> = [],
 }
 
-pub fn Server.new(model: Protocol) -> Server {
+pub fn Server.new(model: Protocol, fault: Fault = :no_fault) -> Server {
   moves = model.transitions()
-  Server { moves, state: moves.first()?.from else "" }
+  Server { moves, state: moves.first()?.from else "", fault }
 }
 
 pub fn Server.restarts(self) -> Size { @earlier.size }
@@ -68,7 +72,16 @@ fn Server.reply(edit self) -> Text? {
   move = try if edit @rng is some(rng) { rng.choice(moves) } else { moves.first() }
   :output(output) = move.action else panic("these are all outputs")
   @state = move.to
-  output
+  match @fault {
+    :fails_get(count) if @session.last() == :input("get") and @count("get") == count => "error"
+    :stalls_in_second_session if @restarts() == 1 and output == "done" => none
+    else => output
+  }
+}
+
+// How often it has been sent this input since its last start.
+fn Server.count(self, input: Str) -> Int {
+  @session.count(event => event is :input(sent) and sent == input)
 }
 
 pub Server is Component<Text, Text> {

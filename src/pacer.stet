@@ -1,0 +1,78 @@
+// Decides when a restart is worth making, though more could still happen. Nothing here affects a
+// verdict.
+//
+// A session goes on for as long as it covers new transitions. Once it stalls, there's no telling
+// whether what's left needs a restart or a longer session, or will never happen. So sessions are
+// allowed 1, 2, 1, 4, 1, 2, 1, 8… times the least length, which gives each length the same share of
+// the steps.
+
+import ./guide { Guide }
+import ./machine { Machine }
+import ./tracker { Tracker }
+
+// The fewest steps that a session is allowed.
+const least_length = 8
+
+pub type Pacer {
+  // How many of the machine's edges are the model's transitions.
+  transitions: Size,
+  // The steps that restarting runs have taken in this session, and when it's next reviewed.
+  age: Size = 0,
+  review_at: Size = least_length,
+  // How many transitions were definitely covered when it began, and at the last review.
+  covered_at_start: Size = 0,
+  covered: Size = 0,
+  // The place in the sequence of lengths. Only a session that used up its own in vain moves it on.
+  turn: Size = 1,
+}
+
+pub fn Pacer.new(transitions: Size) -> Pacer { Pacer { transitions } }
+
+// How many transitions some path from the start leads to. No restart helps with the others.
+pub fn Pacer.count_reachable(self, machine: Machine) -> Size {
+  var reached = Set.of([Size(0)]), done = 0, count = 0
+  while done < reached.size {
+    ids = machine.outgoing[reached.key_at(done)].filter(id => id < @transitions)
+    reached.extend(ids.map(id => machine.edges[id].to))
+    count += ids.size
+    done += 1
+  }
+
+  count
+}
+
+// Counts a step, and says whether the session should end so that goal transitions can be covered.
+pub fn Pacer.is_due(edit self, tracker: Tracker, guide: Guide, goal: Size) -> Bool {
+  @age += 1
+
+  // A route gets time to finish, but not for ever, since its next input may never be sent.
+  if @covered >= goal or @age <= @review_at + 2 * guide.route_size() { return false }
+
+  before = replace(edit @covered, @count_covered(tracker))
+  if @covered > before and not guide.is_exhausted {
+    @review_at = @age + max(least_length, @age / 4)
+    return false
+  }
+
+  @covered < goal
+}
+
+// Takes note of a restart that has just been recorded.
+pub fn Pacer.begin_session(edit self, tracker: Tracker, edit guide: Guide) {
+  @covered = @count_covered(tracker)
+  if @covered > @covered_at_start {
+    // That session paid off, so the next goes straight for another target.
+    @review_at = least_length
+    guide.set_detour(0)
+  } else {
+    if @age > @review_at { @turn += 1 }
+    @review_at = least_length << @turn.trailing_zeros()
+  }
+
+  @age = 0
+  @covered_at_start = @covered
+}
+
+fn Pacer.count_covered(self, tracker: Tracker) -> Size {
+  tracker.usage().always.count_in(0, @transitions)
+}
