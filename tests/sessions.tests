@@ -1,0 +1,87 @@
+// Checks each session of a restarting run against the rules, on random models.
+
+import livespec { Component, Restartable, Tester }
+import random
+import ./actor { Actor }
+import ./plain { History, Move, PlainModel, random_model }
+
+const patience = 3s
+
+// A connection to an Actor that keeps what passed, and how often it was listened to at the end.
+type Line { actor: Actor, current: Session = Session {}, ended: List<Session> = [] }
+data Session { passed: History = [], listens_since_input: Int = 0 }
+
+Line is Component<Int, Int> {
+  fn send(edit self, input: Int) {
+    @actor.send(input)
+    @current.passed.push(:input(input))
+    @current.listens_since_input = 0
+  }
+
+  fn receive(edit self, wait: Duration) -> Int? {
+    reply = @actor.receive(wait)
+    if wait == patience { @current.listens_since_input += 1 }
+    if reply is some(output) {
+      @current.passed.push(:output(output))
+    } else if wait == patience {
+      @current.passed.push(:silence)
+    }
+
+    reply
+  }
+}
+
+Line is Restartable<Int, Int> {
+  fn restart(edit self) {
+    @actor.state = 0
+    @ended.push(replace(edit @current, Session {}))
+  }
+}
+
+fn is_dead_end(model: PlainModel, history: History) -> Bool {
+  states = model.states(history)
+  not [0, 1].any(input => states.all(state => model.takes(state, input)))
+    and not model.moves.any(move => states.has(move.from) and move.action is :output(_))
+}
+
+fn is_definite(model: PlainModel, sessions: [Session], move: Move) -> Bool {
+  sessions.any(session => model.endings(session.passed, move).all(ending => ending.has_used))
+}
+
+test "a correct component passes, and is only restarted when the rules allow" (seed: u64) {
+  var rng = random.new(seed)
+  model = random_model(edit rng)
+  interrupts = rng.chance(0.5)
+  steps = rng.below(80)
+  var tester = Tester.new(model.built(), rng.below(1000), interrupts)
+  var line = Line { actor: Actor { model, rng: random.new(rng.next()) } }
+  summary = tester.run_with_restarts(edit line, steps, patience)
+
+  state_count =
+    Set.of([0] + model.moves.flat_map(move => [move.from, move.to]) + model.excused).size
+  for at, session in line.ended {
+    expect session.passed.last() is some(:output(_) | :silence)
+    expect not model.awaits_response(session.passed) or session.listens_since_input >= state_count
+    expect is_dead_end(model, session.passed)
+      or not model.moves.all(move => is_definite(model, line.ended[..at + 1], move))
+  }
+
+  sessions = line.ended + [line.current]
+  expect summary.definite == model.moves.filter(move => is_definite(model, sessions, move))
+  expect tester.history() == line.current.passed
+  for session in sessions {
+    for at, event in session.passed {
+      if event is :input(_) and not interrupts {
+        expect not model.awaits_response(copy session.passed[..at])
+      }
+    }
+  }
+
+  taken = sessions.sum(session => session.passed.size) + line.ended.size
+  if is_dead_end(model, []) {
+    expect taken == min(steps, 1)
+  } else {
+    expect steps <= taken <= 2 * steps
+    expect taken == 2 * steps or not model.awaits_response(line.current.passed)
+  }
+}
