@@ -5,7 +5,7 @@
 
 pub module
 
-part src/model, src/reports, src/running, src/restarting
+part src/model, src/reports, src/running, src/restarting, src/trying
 
 import ./src/choices
 import ./src/explanations { Path, explains, is_possible, takes_edge }

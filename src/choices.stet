@@ -108,10 +108,13 @@ pub fn free_inputs(tracker: Tracker, interrupts: Bool) -> Set<Size> {
   if not interrupts and awaits_response(tracker) { Set() } else { permitted_inputs(tracker) }
 }
 
-// No input is permitted, and no output is allowed.
+// Some output is allowed.
+pub fn may_speak(tracker: Tracker) -> Bool {
+  allowed_responses(tracker).any(label => label is :output(_))
+}
+
 pub fn is_dead_end(tracker: Tracker) -> Bool {
-  permitted_inputs(tracker).is_empty()
-    and not allowed_responses(tracker).any(label => label is :output(_))
+  permitted_inputs(tracker).is_empty() and not may_speak(tracker)
 }
 
 // Each possible state drifts to an anchor, which is then possible too, and takes all that it does.

@@ -76,7 +76,7 @@ pub fn Guide.advise(edit self, tracker: Tracker) -> Advice {
   if not @interrupts and choices.awaits_response(tracker) { return :listen }
 
   inputs = choices.permitted_inputs(tracker)
-  may_speak = choices.allowed_responses(tracker).any(label => label is :output(_))
+  may_speak = choices.may_speak(tracker)
   if @route is none and @detour == 0 and not @is_exhausted {
     @route = @plan(tracker)
     @is_exhausted = @route is none and is_settled(tracker)

@@ -15,6 +15,17 @@ pub data Violation<State, Input, Output> {
   history: List<Event<Input, Output>>,
 }
 
+// A restarting run met a violation, and then tried to bring it about again in fewer events.
+pub data FailureReport<State, Input, Output> {
+  first: Violation<State, Input, Output>,
+  // Of the first and the repeats, the earliest with the fewest events. A shorter one may exist.
+  shortest: Violation<State, Input, Output>,
+  // How many tries were begun.
+  tries: Size,
+  // How many of them ended in a violation with the same observed response as the first.
+  repeats: Size,
+}
+
 // The model doesn't say what every possible state does with this input, so nothing after it could
 // be judged. That's a mistake in the test, and not in the component.
 pub data ForbiddenInput<Input> { input: Input, permitted: List<Input> }
@@ -81,6 +92,12 @@ Violation<State: Shown, Input: Shown, Output: Shown> is Shown {
   fn text(self) -> Text {
     "unexpected {@observed}; allowed: {listed(@allowed)}; "
       + "possible states: {listed(@states)}; history: {listed(@history)}"
+  }
+}
+
+FailureReport<State: Shown, Input: Shown, Output: Shown> is Shown {
+  fn text(self) -> Text {
+    "{@shortest}; events at first: {@first.history.size}; tries: {@tries}; repeats: {@repeats}"
   }
 }
 

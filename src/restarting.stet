@@ -13,13 +13,30 @@ pub trait Restartable<Input, Output>: Component<Input, Output> {
 // Tests a component as `run` does, but restarts it when nothing more can happen, and now and then
 // to get at transitions that aren't definitely covered. A restart is one step. It only ends early
 // if nothing can happen after a restart either.
+//
+// After a violation it makes at most this many tries, which each restart the component and play
+// some of the failing history again, and then it fails with a report.
 pub fn Tester.run_with_restarts<State, Input, Output, C: Restartable<Input, Output>>(
   edit self,
   edit component: C,
   steps: Size,
   patience: Duration,
+  tries: Size,
 ) -> Summary<State, Input, Output>
-    fails Violation<State, Input, Output> | C.Failure | C.RestartFailure {
+    fails FailureReport<State, Input, Output> | C.Failure | C.RestartFailure {
+  @run_sessions(edit component, steps, patience) catch Violation(first) {
+    fail @shorten(edit component, first, tries, patience)
+  }
+
+  @summary()
+}
+
+fn Tester.run_sessions<State, Input, Output, C: Restartable<Input, Output>>(
+  edit self,
+  edit component: C,
+  steps: Size,
+  patience: Duration,
+) fails Violation<State, Input, Output> | C.Failure | C.RestartFailure {
   is_start_dead = choices.is_dead_end(Tracker.new(@tracker.machine))
   goal = if is_start_dead { 0 } else { @pacer.count_reachable(@tracker.machine) }
 
@@ -49,7 +66,6 @@ pub fn Tester.run_with_restarts<State, Input, Output, C: Restartable<Input, Outp
   }
 
   @collect(edit component, steps, patience)
-  @summary()
 }
 
 // A restart mustn't hide a missing response, or drop a stray one unheard. A model may always owe a

@@ -1,22 +1,22 @@
 // When a restarting run restarts its component.
 
-import livespec { Component, Tester, Violation }
+import livespec { Component, FailureReport, Tester, Violation }
 import random
-import ./server { Protocol, RestartFailed, Server, add_request, mail_model }
+import ./server { Protocol, RestartFailed, Server, add_request, getting, mail_model }
 
 test "a mail server that may quit is covered in full, if it gives every reply" {
   seed = each(0..20)
   model = mail_model(may_close: true)
   var tester = Tester.new(model, seed)
   var server = Server { ..Server.new(model), rng: random.new(seed) }
-  summary = tester.run_with_restarts(edit server, 5000, 1s)
+  summary = tester.run_with_restarts(edit server, 5000, 1s, tries: 0)
   expect summary.definite.size == 64 and model.transitions().size == 64
 }
 
 test "a mail server that never varies leaves just its other replies untested" {
   model = mail_model(may_close: true)
   var tester = Tester.new(model, each(0..20)), server = Server.new(model)
-  summary = tester.run_with_restarts(edit server, 5000, 1s)
+  summary = tester.run_with_restarts(edit server, 5000, 1s, tries: 0)
   expect summary.definite.size == 59 and summary.untested.size == 5
 
   // Each event and each restart is a step, and the last one listens.
@@ -28,14 +28,14 @@ test "a restart that fails ends the run, and isn't recorded" {
   model = mail_model(may_close: true)
   var tester = Tester.new(model, each(0..20))
   var server = Server { ..Server.new(model), can_restart: false }
-  expect tester.run_with_restarts(edit server, 5000, 1s) fails RestartFailed {}
+  expect tester.run_with_restarts(edit server, 5000, 1s, tries: 0) fails RestartFailed {}
   expect tester.history() == server.session and not server.session.is_empty()
 }
 
 test "it listens once and ends, if nothing can happen after a restart either" {
   model = Protocol.new("only")
   var tester = Tester.new(model, each(0..20)), server = Server.new(model)
-  _ = tester.run_with_restarts(edit server, 1000, 1s)
+  _ = tester.run_with_restarts(edit server, 1000, 1s, tries: 0)
   expect server.session == [:silence] and server.restarts() == 0
 }
 
@@ -45,7 +45,7 @@ test "it goes on from where the tester stands" {
   var tester = Tester.new(model), server = Server.new(model)
   server.send("quit")
   tester.record_input("quit")
-  _ = tester.run_with_restarts(edit server, 3, 1s)
+  _ = tester.run_with_restarts(edit server, 3, 1s, tries: 0)
   expect server.earlier == [[:input("quit"), :silence]] and server.session == [:silence]
 }
 
@@ -61,7 +61,7 @@ test "a reply that never comes doesn't put off the restarts that the other input
   var model = one_way(["a", "b", "c"], "on")
   add_request(edit model, "on", "ping", ["pong", "busy"])
   var tester = Tester.new(model, seed), server = Server.new(model)
-  summary = tester.run_with_restarts(edit server, 1000, 1s)
+  summary = tester.run_with_restarts(edit server, 1000, 1s, tries: 0)
   expect summary.definite.size == 5
   expect summary.untested.map(move => move.action) == [:output("busy")]
 
@@ -69,22 +69,19 @@ test "a reply that never comes doesn't put off the restarts that the other input
   expect plain.run(edit left_alone, 1000, 1s).definite.size == 3 and left_alone.restarts() == 0
 
   // Short runs get there too, from wherever that one left off.
-  for _ in 0..100 { _ = plain.run_with_restarts(edit left_alone, 5, 1s) }
-  expect plain.summary() == summary
-}
+  for _ in 0..100 {
+    _ = plain.run_with_restarts(edit left_alone, 5, 1s, tries: 0)
+  }
 
-fn getting(replies: [Str]) -> Protocol {
-  var model = Protocol.new("idle")
-  add_request(edit model, "idle", "get", replies)
-  model
+  expect plain.summary() == summary
 }
 
 test "once all that can be reached is covered, a session goes on for as long as it can" {
   var model = getting(["ok"])
   if each(false, true) { model.input("nowhere", "get", "idle") }
   var tester = Tester.new(model, each(0..20)), server = Server.new(model, :fails_get(300))
-  expect tester.run_with_restarts(edit server, 1000, 1s) fails Violation {
-    observed: :output("error"),
+  expect tester.run_with_restarts(edit server, 1000, 1s, tries: 0) fails FailureReport {
+    first: Violation { observed: :output("error"), .. },
     ..,
   }
 
@@ -94,8 +91,8 @@ test "once all that can be reached is covered, a session goes on for as long as 
 test "a fault that needs a long session shows, though a reply never comes" {
   model = getting(["ok", "busy"])
   var tester = Tester.new(model, each(0..20)), server = Server.new(model, :fails_get(300))
-  expect tester.run_with_restarts(edit server, 20_000, 1s) fails Violation {
-    observed: :output("error"),
+  expect tester.run_with_restarts(edit server, 20_000, 1s, tries: 0) fails FailureReport {
+    first: Violation { observed: :output("error"), .. },
     ..,
   }
 }
@@ -106,9 +103,8 @@ test "a restart doesn't hide a missing second response" {
   model.output("busy", "done", "on")
   model.input("on", "ping", "on")
   var tester = Tester.new(model, each(0..20)), server = Server.new(model, :stalls_in_second_session)
-  expect tester.run_with_restarts(edit server, 1000, 1s) fails Violation {
-    observed: :silence,
-    states: ["busy"],
+  expect tester.run_with_restarts(edit server, 1000, 1s, tries: 0) fails FailureReport {
+    first: Violation { observed: :silence, states: ["busy"], .. },
     ..,
   }
 
@@ -119,7 +115,7 @@ test "a response that's always owed doesn't put off a restart for ever" {
   var model = one_way(["a", "b"], "on")
   model.output("on", "tick", "on")
   var tester = Tester.new(model, each(0..20)), server = Server.new(model)
-  expect tester.run_with_restarts(edit server, 100, 1s).definite.size == 3
+  expect tester.run_with_restarts(edit server, 100, 1s, tries: 0).definite.size == 3
 }
 
 test "an input that never gets its turn doesn't keep later sessions from a farther target" {
@@ -135,7 +131,7 @@ test "an input that never gets its turn doesn't keep later sessions from a farth
 
   var tester = Tester.new(model, each(0..20), interrupts: each(false, true))
   var server = Server.new(model)
-  summary = tester.run_with_restarts(edit server, 3000, 1s)
+  summary = tester.run_with_restarts(edit server, 3000, 1s, tries: 0)
   expect summary.untested.map(move => move.action) == [:input("ping")]
 }
 
@@ -144,13 +140,13 @@ test "each of many first inputs takes only a short session" {
   var model = one_way(inputs.map(input => input[..]), "on")
   add_request(edit model, "on", "ping", ["pong", "busy"])
   var tester = Tester.new(model, each(0..3)), server = Server.new(model)
-  expect tester.run_with_restarts(edit server, 6000, 1s).definite.size == 202
+  expect tester.run_with_restarts(edit server, 6000, 1s, tries: 0).definite.size == 202
 }
 
 test "it listens for a stray output before a restart" {
   var model = one_way(["a", "b", "c"], "on")
   add_request(edit model, "on", "ping", ["pong", "busy"])
   var tester = Tester.new(model, each(0..20)), server = Server.new(model)
-  _ = tester.run_with_restarts(edit server, 300, 1s)
+  _ = tester.run_with_restarts(edit server, 300, 1s, tries: 0)
   expect server.restarts() > 2 and server.earlier.all(session => session.last() == :silence)
 }

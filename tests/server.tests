@@ -18,6 +18,12 @@ pub fn add_request(edit model: Protocol, from: Str, input: Str, replies: [Str]) 
   }
 }
 
+pub fn getting(replies: [Str]) -> Protocol {
+  var model = Protocol.new("idle")
+  add_request(edit model, "idle", "get", replies)
+  model
+}
+
 pub fn mail_model(may_close: Bool) -> Protocol {
   var model = Protocol.new("greet")
   model.output("greet", "220", "new")
@@ -46,7 +52,7 @@ fn mail_steps() -> List<(Str, List<Str>, List<Str>)> {
 }
 
 // How a server departs from its model.
-pub type Fault = no_fault | fails_get(Int) | stalls_in_second_session
+pub type Fault = no_fault | fails_get(Int) | stalls_in_second_session | says_no_in_sessions(Int)
 
 // Follows a model that has no hidden moves, and keeps what passed in each of its sessions. It takes
 // the first transition that it may, unless it has an rng.
@@ -75,6 +81,7 @@ fn Server.reply(edit self) -> Text? {
   match @fault {
     :fails_get(count) if @session.last() == :input("get") and @count("get") == count => "error"
     :stalls_in_second_session if @restarts() == 1 and output == "done" => none
+    :says_no_in_sessions(count) if @restarts() < count => "no"
     else => output
   }
 }

@@ -55,7 +55,7 @@ test "a correct component passes, and is only restarted when the rules allow" (s
   steps = rng.below(80)
   var tester = Tester.new(model.built(), rng.below(1000), interrupts)
   var line = Line { actor: Actor { model, rng: random.new(rng.next()) } }
-  summary = tester.run_with_restarts(edit line, steps, patience)
+  summary = tester.run_with_restarts(edit line, steps, patience, tries: 5)
 
   state_count =
     Set.of([0] + model.moves.flat_map(move => [move.from, move.to]) + model.excused).size
@@ -79,7 +79,8 @@ test "a correct component passes, and is only restarted when the rules allow" (s
 
   taken = sessions.sum(session => session.passed.size) + line.ended.size
   if is_dead_end(model, []) {
-    expect taken == min(steps, 1)
+    // It stops after one silence, unless the next step is its last, which always listens.
+    expect taken == if steps == 2 { 2 } else { min(steps, 1) }
   } else {
     expect steps <= taken <= 2 * steps
     expect taken == 2 * steps or not model.awaits_response(line.current.passed)

@@ -1,0 +1,83 @@
+// After a violation, plays the failing history again, to see whether the fault recurs.
+
+part of livespec
+
+// Makes at most this many tries, after the violation that the tester has just met.
+fn Tester.shorten<State, Input, Output, C: Restartable<Input, Output>>(
+  edit self,
+  edit component: C,
+  first: Violation<State, Input, Output>,
+  tries: Size,
+  patience: Duration,
+) -> FailureReport<State, Input, Output> {
+  var report = FailureReport { first, shortest: first, tries: 0, repeats: 0 }
+  if tries == 0 { return report }
+
+  script = @last_labels(first.history.size)
+  report.tries += 1
+  outcome = @make_try(edit component, script, report.shortest.history.size, patience) catch _ {
+    return report  // The component's own failure mustn't lose the violation.
+  }
+
+  if outcome is some(violation) and violation.observed == first.observed {
+    report.repeats += 1
+    if violation.history.size < report.shortest.history.size { report.shortest = violation }
+  }
+
+  report
+}
+
+fn Tester.last_labels(self, count: Size) -> List<Label> { copy @tracker.history.last_items(count) }
+
+// Restarts the component and plays the script, until its history is longer than longest.
+fn Tester.make_try<State, Input, Output, C: Restartable<Input, Output>>(
+  edit self,
+  edit component: C,
+  script: [Label],
+  longest: Size,
+  patience: Duration,
+) -> Violation<State, Input, Output>? fails C.Failure | C.RestartFailure {
+  component.restart()
+  @record_restart()
+
+  // The fault shows after the script, so the try then listens until there's a silence.
+  start = @tracker.history.size
+  var at = 0
+  while at <= script.size and @tracker.history.size - start <= longest {
+    cue = if at < script.size { script[at] } else { :silence }
+    is_done = @play(edit component, cue, patience) catch Violation(violation) { return violation }
+    if is_done { at += 1 }
+  }
+
+  none
+}
+
+// Takes at most one step toward an event of a script, and returns true if it's done with that. The
+// component may answer differently this time, so the script's outputs only say when to listen.
+fn Tester.play<State, Input, Output, C: Component<Input, Output>>(
+  edit self,
+  edit component: C,
+  cue: Label,
+  patience: Duration,
+) -> Bool fails Violation<State, Input, Output> | C.Failure {
+  match cue {
+    :input(input) => if choices.free_inputs(@tracker, @guide.interrupts).has(input) {
+      @offer(edit component, input)
+      @tracker.history.last() == cue
+    } else if choices.awaits_response(@tracker) {
+      @listen(edit component, patience)
+      false
+    } else {
+      true
+    }
+    :output(_) => {
+      if choices.may_speak(@tracker) { @listen(edit component, patience) }
+      true
+    }
+    :silence => {
+      @listen(edit component, patience)
+      @tracker.history.last() == cue
+    }
+    :hidden | :restart => panic("a session has only inputs, outputs and silences")
+  }
+}

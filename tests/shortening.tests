@@ -1,0 +1,70 @@
+// What a restarting run does after a violation.
+
+import livespec { Component, FailureReport, Tester }
+import ./server { Protocol, Server, getting }
+
+type Subject = Tester<Text, Text, Text>
+
+fn failure_of(
+  edit tester: Subject,
+  edit server: Server,
+  steps: Size,
+  tries: Size,
+) -> FailureReport<Text, Text, Text> {
+  summary = tester.run_with_restarts(edit server, steps, 1s, tries) catch FailureReport(report) {
+    return report
+  }
+
+  panic("it passed, with {summary}")
+}
+
+fn asked() -> Protocol {
+  var model = Protocol.new("asked")
+  model.output("asked", "ok", "idle")
+  model
+}
+
+const refusal = "unexpected output no; allowed: output ok; possible states: asked; history: none; events at first: 0"
+
+test "a report says that a fault recurs" {
+  var tester = Tester.new(asked(), each(0..20))
+  var server = Server.new(asked(), :says_no_in_sessions(100))
+  expect "{failure_of(edit tester, edit server, 10, tries: 1)}" == "{refusal}; tries: 1; repeats: 1"
+}
+
+test "a fault that doesn't recur is still reported, and the try counts toward coverage" {
+  var tester = Tester.new(asked(), each(0..20))
+  var server = Server.new(asked(), :says_no_in_sessions(1))
+  expect "{failure_of(edit tester, edit server, 10, tries: 1)}" == "{refusal}; tries: 1; repeats: 0"
+  expect tester.summary().definite.size == 1
+
+  // The try ended as soon as its history was the longer one.
+  expect server.session == [:output("ok")]
+}
+
+test "a restart that fails ends the tries, and the violation is still reported" {
+  var tester = Tester.new(asked(), each(0..20))
+  var server = Server { ..Server.new(asked(), :says_no_in_sessions(1)), can_restart: false }
+  expect "{failure_of(edit tester, edit server, 10, tries: each(1, 5))}"
+    == "{refusal}; tries: 1; repeats: 0"
+}
+
+test "with no tries, there's no restart" {
+  var tester = Tester.new(asked(), each(0..20))
+  var server = Server.new(asked(), :says_no_in_sessions(1))
+  expect "{failure_of(edit tester, edit server, 10, tries: 0)}" == "{refusal}; tries: 0; repeats: 0"
+  expect server.restarts() == 0
+}
+
+test "the first try plays all of the failing history, even what was recorded by hand" {
+  model = getting(["ok"])
+  var tester = Tester.new(model, each(0..20)), server = Server.new(model, :fails_get(5))
+  for _ in 0..2 {
+    expect server.receive(1s) is none
+    tester.record_silence()
+  }
+
+  report = failure_of(edit tester, edit server, 100, tries: 1)
+  expect server.earlier == [server.session] and report.first.history.size == 11
+  expect report.repeats == 1 and report.shortest == report.first
+}
