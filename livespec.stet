@@ -14,6 +14,7 @@ import ./src/holds { Hold, Holds, the_past_stays }
 import ./src/machine { Edge, Label, Machine, owes_response, taking_has_a_first_step }
 import ./src/moments { is_held_back }
 import ./src/pacer { Pacer }
+import ./src/shortener { Shortener }
 import ./src/tracker { Tracker, candidates_are_the_possible_states }
 
 // What to do next. After :stop, nothing more can happen until the component is restarted.

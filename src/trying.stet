@@ -1,4 +1,4 @@
-// After a violation, plays the failing history again, to see whether the fault recurs.
+// After a violation, plays the failing history again, and then parts of it, to find a shorter one.
 
 part of livespec
 
@@ -11,23 +11,24 @@ fn Tester.shorten<State, Input, Output, C: Restartable<Input, Output>>(
   patience: Duration,
 ) -> FailureReport<State, Input, Output> {
   var report = FailureReport { first, shortest: first, tries: 0, repeats: 0 }
-  if tries == 0 { return report }
+  var shortener = Shortener.new(@tracker.history.last_items(first.history.size))
+  while report.tries < tries and shortener.next_script() is some(script) {
+    report.tries += 1
+    outcome = @make_try(edit component, script, report.shortest.history.size, patience) catch _ {
+      break  // The component's own failure mustn't lose the violation.
+    }
 
-  script = @last_labels(first.history.size)
-  report.tries += 1
-  outcome = @make_try(edit component, script, report.shortest.history.size, patience) catch _ {
-    return report  // The component's own failure mustn't lose the violation.
-  }
-
-  if outcome is some(violation) and violation.observed == first.observed {
-    report.repeats += 1
-    if violation.history.size < report.shortest.history.size { report.shortest = violation }
+    if outcome is some(violation) and violation.observed == first.observed {
+      report.repeats += 1
+      if violation.history.size < report.shortest.history.size {
+        shortener.improve(@tracker.history.last_items(violation.history.size))
+        report.shortest = violation
+      }
+    }
   }
 
   report
 }
-
-fn Tester.last_labels(self, count: Size) -> List<Label> { copy @tracker.history.last_items(count) }
 
 // Restarts the component and plays the script, until its history is longer than longest.
 fn Tester.make_try<State, Input, Output, C: Restartable<Input, Output>>(

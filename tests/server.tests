@@ -52,7 +52,13 @@ fn mail_steps() -> List<(Str, List<Str>, List<Str>)> {
 }
 
 // How a server departs from its model.
-pub type Fault = no_fault | fails_get(Int) | stalls_in_second_session | says_no_in_sessions(Int)
+pub type Fault =
+  | no_fault
+  | fails_get(Int)
+  | stalls_in_second_session
+  | says_no_in_sessions(Int)
+  | fails_three_recipients
+  | starts_cold
 
 // Follows a model that has no hidden moves, and keeps what passed in each of its sessions. It takes
 // the first transition that it may, unless it has an rng.
@@ -62,6 +68,7 @@ pub data Server {
   fault: Fault,
   rng: random.Rng? = none,
   can_restart: Bool = true,
+  recipients: Int = 0,
   session: Session = [],
   earlier: List<Session> = [],
 }
@@ -78,8 +85,14 @@ fn Server.reply(edit self) -> Text? {
   move = try if edit @rng is some(rng) { rng.choice(moves) } else { moves.first() }
   :output(output) = move.action else panic("these are all outputs")
   @state = move.to
+  if move.to == "mail" { @recipients = 0 }
+  if move.from.ends_with(".RCPT") and output == "250" { @recipients += 1 }
+  is_get = move.from.ends_with(".get")
   match @fault {
-    :fails_get(count) if @session.last() == :input("get") and @count("get") == count => "error"
+    :fails_get(count) if is_get and @count("get") == count => "error"
+    :starts_cold if is_get and @count("put") == 0 => "cold"
+    :starts_cold if is_get and @count("get") == 3 => "error"
+    :fails_three_recipients if output == "354" and @recipients >= 3 => "500"
     :stalls_in_second_session if @restarts() == 1 and output == "done" => none
     :says_no_in_sessions(count) if @restarts() < count => "no"
     else => output

@@ -1,7 +1,7 @@
 // What a restarting run does after a violation.
 
 import livespec { Component, FailureReport, Tester }
-import ./server { Protocol, Server, getting }
+import ./server { Protocol, Server, add_request, getting, mail_model }
 
 type Subject = Tester<Text, Text, Text>
 
@@ -67,4 +67,36 @@ test "the first try plays all of the failing history, even what was recorded by 
   report = failure_of(edit tester, edit server, 100, tries: 1)
   expect server.earlier == [server.session] and report.first.history.size == 11
   expect report.repeats == 1 and report.shortest == report.first
+}
+
+test "a mail server's fault is cut down to the 12 events that show it" {
+  model = mail_model(may_close: false)
+  var tester = Tester.new(model, each(0..20), interrupts: each(true, false))
+  var server = Server.new(model, :fails_three_recipients)
+  report = failure_of(edit tester, edit server, 100_000, tries: 1000)
+  expect "{report.shortest}"
+    == "unexpected output 500; allowed: output 354; possible states: rcpt.DATA; history: output 220, input HELO, output 250, input MAIL, output 250, input RCPT, output 250, input RCPT, output 250, input RCPT, output 250, input DATA"
+  expect report.tries < 300
+}
+
+test "another violation on the way isn't taken for the same fault" {
+  var model = getting(["ok"])
+  add_request(edit model, "idle", "put", ["ok"])
+  var tester = Tester.new(model, each(0..20)), server = Server.new(model, :starts_cold)
+  server.send("put")
+  tester.record_input("put")
+  tester.record_output(server.receive(1s) else panic("it answers a put"))
+
+  report = failure_of(edit tester, edit server, 100, tries: 200)
+  expect report.shortest.observed == :output("error")
+  expect report.shortest.history.map(event => "{event}").join(", ")
+    == "input put, output ok, input get, output ok, input get, output ok, input get"
+  expect server.earlier.any(session => session.last() == :output("cold"))
+}
+
+test "an input that doesn't matter is left out everywhere at once" {
+  var model = getting(["ok"])
+  add_request(edit model, "idle", "noop", ["ok"])
+  var tester = Tester.new(model, each(0..3)), server = Server.new(model, :fails_get(100))
+  expect failure_of(edit tester, edit server, 5000, tries: 20).shortest.history.size == 199
 }

@@ -1,0 +1,127 @@
+// Chooses what each try plays, by leaving parts out of the shortest failing history so far. Nothing
+// here affects a verdict.
+//
+// A round first leaves out large pieces, which is quick, and then every stretch in turn. A shorter
+// failure begins a new round, so when one ends, all of it was played against the last failure.
+
+import ./machine { Label }
+
+// An event, with the output that came straight after it if it's an input.
+type Exchange = List<Label>
+
+// What's still played of a stretch whose inputs are left out. A fault may need the time that a
+// silence takes, or an output that an earlier input led to.
+type Kept = nothing | silences | responses
+
+// Each leaves out this many exchanges. Pieces lie end to end, and stretches begin everywhere.
+type Pass = pieces(Size) | stretches(Size, Kept)
+
+// A range of exchanges, or all of those that begin with one event.
+type Omission = range(Size, Size, Kept) | all(Label)
+
+pub type Shortener {
+  shortest: List<Exchange>,
+  // What's left of the round and of the pass, with the next item last.
+  passes: List<Pass>,
+  omissions: List<Omission>,
+}
+
+pub fn Shortener.new(history: [Label]) -> Shortener {
+  shortest = exchanges(history)
+
+  // The first try leaves out an empty range, and so plays it all. The second leaves out the
+  // silences, since each would cost every later try its patience.
+  omissions: List<Omission> = [:all(:silence), :range(0, 0, :nothing)]
+  Shortener { shortest, passes: round(shortest.size), omissions }
+}
+
+// The events for the next try, or none if there's nothing left to try.
+pub fn Shortener.next_script(edit self) -> List<Label>? {
+  loop {
+    if @omissions.pop() is some(omission) {
+      if @without(omission) is some(script) { return script }
+    } else {
+      @omissions = @omissions_of(try @passes.pop())
+    }
+  }
+}
+
+// Takes the history of a shorter failure. The pass goes on, since it works backward, and what lies
+// before the last omission is likely to be where it was.
+pub fn Shortener.improve(edit self, history: [Label]) {
+  @shortest = exchanges(history)
+  @passes = round(@shortest.size)
+}
+
+fn exchanges(history: [Label]) -> List<Exchange> {
+  var list = List<Exchange>()
+  for at, label in history {
+    if label is :output(_) and at > 0 and history[at - 1] is :input(_) {
+      list[list.size - 1].push(label)
+    } else {
+      list.push([label])
+    }
+  }
+
+  list
+}
+
+// The passes for a history of this many exchanges, with the first last.
+fn round(count: Size) -> List<Pass> {
+  var passes = List<Pass>()
+  for kept in reverse Kept.all {
+    for size in reverse 1..=count { passes.push(:stretches(size, kept)) }
+  }
+
+  var size = 2
+  while size <= count {
+    passes.push(:pieces(size))
+    size *= 2
+  }
+
+  passes
+}
+
+fn Shortener.omissions_of(self, pass: Pass) -> List<Omission> {
+  count = @shortest.size
+  match pass {
+    :stretches(size, kept) =>
+      List.filled_by(count - size + 1, at => Omission.range(at, at + size, kept))
+    :pieces(size) => {
+      var omissions = List<Omission>(), uses = Map<Label, Int>()
+      for at in 0..count by size { omissions.push(:range(at, min(at + size, count), :nothing)) }
+
+      // An input that doesn't matter may be scattered among those that do.
+      for exchange in @shortest { uses.increment(exchange[0]) }
+      for label, times in uses {
+        if size <= times < 2 * size { omissions.push(:all(label)) }
+      }
+
+      omissions
+    }
+  }
+}
+
+// It's none if the history has no such part, or another pass has the same script.
+fn Shortener.without(self, omission: Omission) -> List<Label>? {
+  match omission {
+    :all(label) => {
+      others = @shortest.filter(exchange => exchange[0] != label)
+      if others.size < @shortest.size { events(others) } else { none }
+    }
+    :range(from, to, kept) => {
+      if to > @shortest.size { return none }
+      stretch = events(@shortest[from..to])
+      rest = match kept {
+        :nothing => List<Label>()
+        :silences => stretch.filter(label => label is :silence)
+        :responses => stretch.filter(label => label is not :input(_))
+      }
+
+      if kept is not :nothing and (rest.is_empty() or rest.size == stretch.size) { return none }
+      events(@shortest[..from]) + rest + events(@shortest[to..])
+    }
+  }
+}
+
+fn events(list: [Exchange]) -> List<Label> { list.flat_map(exchange => exchange) }
