@@ -3,7 +3,11 @@
 //
 // A round first leaves out large pieces, which is quick, and then every stretch in turn. A shorter
 // failure begins a new round, so when one ends, all of it was played against the last failure.
+//
+// If the component's answers vary, a script that misses may work the next time. Rounds would then
+// spend most tries on small omissions that need much luck, so they're picked at random instead.
 
+import random
 import ./machine { Label }
 
 // An event, with the output that came straight after it if it's an input.
@@ -24,6 +28,9 @@ pub type Shortener {
   // What's left of the round and of the pass, with the next item last.
   passes: List<Pass>,
   omissions: List<Omission>,
+  // The component has answered the same events in two ways.
+  has_varied: Bool = false,
+  rng: random.Rng = random.new(0),
 }
 
 pub fn Shortener.new(history: [Label]) -> Shortener {
@@ -40,9 +47,25 @@ pub fn Shortener.next_script(edit self) -> List<Label>? {
   loop {
     if @omissions.pop() is some(omission) {
       if @without(omission) is some(script) { return script }
+    } else if @has_varied and not @shortest.is_empty() {
+      @omissions = [@random_omission()]
     } else {
       @omissions = @omissions_of(try @passes.pop())
     }
+  }
+}
+
+// Takes note of a try's history, and of whether a violation came next.
+pub fn Shortener.compare(edit self, played: [Label], has_failed: Bool) {
+  history = events(@shortest)
+  var at = 0
+  while at < played.size and history.get(at) == played[at] { at += 1 }
+
+  // Where they part, each may have a response that was accepted, or one that wasn't.
+  if at == played.size and (not has_failed or at == history.size) { return }
+  if history.get(at) is not some(:input(_)) and played.get(at) is not some(:input(_)) {
+    @has_varied = true
+    @omissions.clear()
   }
 }
 
@@ -99,6 +122,21 @@ fn Shortener.omissions_of(self, pass: Pass) -> List<Omission> {
 
       omissions
     }
+  }
+}
+
+// A fault mostly depends on the latest events, so this often leaves out all but some of those.
+fn Shortener.random_omission(edit self) -> Omission {
+  count = @shortest.size
+
+  // Short and long ranges are about as likely as each other.
+  size = 1 + @rng.below(count >> @rng.below(64 - count.leading_zeros()))
+  from = @rng.below(count - size + 1)
+  match @rng.below(4) {
+    0 => :all(@shortest[from][0])
+    1 => :range(0, count - size, :nothing)
+    2 => :range(from, from + size, :nothing)
+    else => :range(from, from + size, Kept.all[@rng.below(Kept.all.size)])
   }
 }
 

@@ -14,14 +14,17 @@ fn Tester.shorten<State, Input, Output, C: Restartable<Input, Output>>(
   var shortener = Shortener.new(@tracker.history.last_items(first.history.size))
   while report.tries < tries and shortener.next_script() is some(script) {
     report.tries += 1
+    start = @tracker.history.size + 1  // The try's history begins after its restart.
     outcome = @make_try(edit component, script, report.shortest.history.size, patience) catch _ {
       break  // The component's own failure mustn't lose the violation.
     }
 
+    played = @tracker.history[start..]
+    shortener.compare(played, has_failed: outcome is not none)
     if outcome is some(violation) and violation.observed == first.observed {
       report.repeats += 1
       if violation.history.size < report.shortest.history.size {
-        shortener.improve(@tracker.history.last_items(violation.history.size))
+        shortener.improve(played)
         report.shortest = violation
       }
     }

@@ -1,6 +1,7 @@
 // What a restarting run does after a violation.
 
 import livespec { Component, FailureReport, Tester }
+import random
 import ./server { Protocol, Server, add_request, getting, mail_model }
 
 type Subject = Tester<Text, Text, Text>
@@ -99,4 +100,38 @@ test "an input that doesn't matter is left out everywhere at once" {
   add_request(edit model, "idle", "noop", ["ok"])
   var tester = Tester.new(model, each(0..3)), server = Server.new(model, :fails_get(100))
   expect failure_of(edit tester, edit server, 5000, tries: 20).shortest.history.size == 199
+}
+
+fn login_model() -> Protocol {
+  var model = Protocol.new("out")
+  add_request(edit model, "out", "login", ["ok in", "denied"])
+  add_request(edit model, "in", "get", ["data"])
+  add_request(edit model, "in", "noop", ["ok"])
+  add_request(edit model, "in", "logout", ["bye out"])
+  model
+}
+
+// A Server panics at an input that it isn't ready for, such as a get while it's logged out.
+test "a failure is shortened though logins are denied at random" {
+  seed = each(0..20)
+  var tester = Tester.new(login_model(), seed)
+  var server = Server { ..Server.new(login_model(), :fails_get(10)), rng: random.new(seed) }
+  shortest = failure_of(edit tester, edit server, 5000, tries: 1000).shortest
+  expect (server.earlier + [server.session]).has(shortest.history + [:output("error")])
+  expect shortest.history.size == 21
+}
+
+test "a mail server's fault is cut down though it picks its replies at random" {
+  seed = each(0..4)
+  model = mail_model(may_close: false)
+  var tester = Tester.new(model, seed)
+  var server = Server { ..Server.new(model, :fails_three_recipients), rng: random.new(seed) }
+  expect failure_of(edit tester, edit server, 100_000, tries: 1000).shortest.history.size <= 30
+}
+
+test "a fault that's missed isn't given up on while there are tries left" {
+  model = getting(["ok"])
+  var tester = Tester.new(model, each(0..3)), server = Server.new(model, :says_no_in_sessions(1))
+  report = failure_of(edit tester, edit server, 10, tries: 50)
+  expect report.tries == 50 and report.repeats == 0 and report.shortest == report.first
 }
