@@ -9,7 +9,7 @@ The spec leaves these open.
 - **What if an output crosses an input on the way?** Events are judged in the order that they're recorded, so the model has to allow for that. `run` reads a waiting output before it sends, and with `interrupts: false` it waits for owed responses. Neither helps with an unprompted output that's still on its way.
 - **Does a restarting run avoid an input that ends the session, such as a quit?** No. It chooses inputs as a run does, so a fault that needs a long session is unlikely to show while the model offers a way out at every turn.
 - **What does a try do with an input that a run would withhold?** It listens while a response is awaited, and then leaves the input out if it's still not permitted. It never adds an input or changes their order, even where sending one again would get it back on track.
-- **What goes with a stretch of inputs that's left out?** The ticket doesn't say, so each way is tried: without the outputs and silences among and after those inputs, with just the silences, and with both.
+- **What goes with a stretch of inputs that's left out?** The ticket doesn't say, so several ways are tried: without the outputs and silences among and after those inputs, with just the silences, and with both. The first two are also tried without listening for any of the history's outputs.
 
 ## Rules that must always hold
 1. My component's output is rejected only when no state consistent with the whole history permits it, and then it always is.

@@ -13,15 +13,22 @@ import ./machine { Label }
 // An event, with the output that came straight after it if it's an input.
 type Exchange = List<Label>
 
-// What's still played of a stretch whose inputs are left out. A fault may need the time that a
-// silence takes, or an output that an earlier input led to.
-type Kept = nothing | silences | responses
+// What's still played when a stretch's inputs are left out. A fault may need the time that one of
+// its silences takes, or one of its outputs that an earlier input led to. Or the outputs outside it
+// may no longer come, and waiting for them would add silences.
+table Kept                | silences_inside: Bool | outputs_inside: Bool | outputs_outside: Bool {
+  outside                 | false                 | false                | true
+  outside_and_silences    | true                  | false                | true
+  all_responses           | true                  | true                 | true
+  outside_without_outputs | false                 | false                | false
+  all_silences            | true                  | false                | false
+}
 
 // Each leaves out this many exchanges. Pieces lie end to end, and stretches begin everywhere.
 type Pass = pieces(Size) | stretches(Size, Kept)
 
-// A range of exchanges, or all of those that begin with one event.
-type Omission = range(Size, Size, Kept) | all(Label)
+// What a try leaves out: a range of exchanges, or all of those that begin with one event.
+type Omission = nothing | range(Size, Size, Kept) | all(Label)
 
 pub type Shortener {
   shortest: List<Exchange>,
@@ -36,10 +43,8 @@ pub type Shortener {
 pub fn Shortener.new(history: [Label]) -> Shortener {
   shortest = exchanges(history)
 
-  // The first try leaves out an empty range, and so plays it all. The second leaves out the
-  // silences, since each would cost every later try its patience.
-  omissions: List<Omission> = [:all(:silence), :range(0, 0, :nothing)]
-  Shortener { shortest, passes: round(shortest.size), omissions }
+  // The second try leaves out the silences, since each would cost every later try its patience.
+  Shortener { shortest, passes: round(shortest.size), omissions: [:all(:silence), :nothing] }
 }
 
 // The events for the next try, or none if there's nothing left to try.
@@ -112,7 +117,7 @@ fn Shortener.omissions_of(self, pass: Pass) -> List<Omission> {
       List.filled_by(count - size + 1, at => Omission.range(at, at + size, kept))
     :pieces(size) => {
       var omissions = List<Omission>(), uses = Map<Label, Int>()
-      for at in 0..count by size { omissions.push(:range(at, min(at + size, count), :nothing)) }
+      for at in 0..count by size { omissions.push(:range(at, min(at + size, count), :outside)) }
 
       // An input that doesn't matter may be scattered among those that do.
       for exchange in @shortest { uses.increment(exchange[0]) }
@@ -134,8 +139,8 @@ fn Shortener.random_omission(edit self) -> Omission {
   from = @rng.below(count - size + 1)
   match @rng.below(4) {
     0 => :all(@shortest[from][0])
-    1 => :range(0, count - size, :nothing)
-    2 => :range(from, from + size, :nothing)
+    1 => :range(0, count - size, :outside)
+    2 => :range(from, from + size, :outside)
     else => :range(from, from + size, Kept.all[@rng.below(Kept.all.size)])
   }
 }
@@ -143,23 +148,37 @@ fn Shortener.random_omission(edit self) -> Omission {
 // It's none if the history has no such part, or another pass has the same script.
 fn Shortener.without(self, omission: Omission) -> List<Label>? {
   match omission {
+    :nothing => events(@shortest)
     :all(label) => {
       others = @shortest.filter(exchange => exchange[0] != label)
       if others.size < @shortest.size { events(others) } else { none }
     }
     :range(from, to, kept) => {
       if to > @shortest.size { return none }
-      stretch = events(@shortest[from..to])
-      rest = match kept {
-        :nothing => List<Label>()
-        :silences => stretch.filter(label => label is :silence)
-        :responses => stretch.filter(label => label is not :input(_))
-      }
-
-      if kept is not :nothing and (rest.is_empty() or rest.size == stretch.size) { return none }
-      events(@shortest[..from]) + rest + events(@shortest[to..])
+      script = @without_range(from, to, kept)
+      is_new = script != events(@shortest)
+        and Kept.all[..Int(kept)].all(earlier => script != @without_range(from, to, earlier))
+      if is_new { script } else { none }
     }
   }
+}
+
+fn Shortener.without_range(self, from: Size, to: Size, kept: Kept) -> List<Label> {
+  var script = List<Label>()
+  for at, exchange in @shortest {
+    is_inside = from <= at < to
+    for label in exchange {
+      is_kept = match label {
+        :output(_) => if is_inside { kept.outputs_inside } else { kept.outputs_outside }
+        :silence => not is_inside or kept.silences_inside
+        else => not is_inside
+      }
+
+      if is_kept { script.push(label) }
+    }
+  }
+
+  script
 }
 
 fn events(list: [Exchange]) -> List<Label> { list.flat_map(exchange => exchange) }
