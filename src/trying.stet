@@ -46,10 +46,13 @@ fn Tester.make_try<State, Input, Output, C: Restartable<Input, Output>>(
 
   // The fault shows after the script, so the try then listens until there's a silence.
   start = @tracker.history.size
-  var at = 0
+  var at = 0, early: Size = 0
   while at <= script.size and @tracker.history.size - start <= longest {
     cue = if at < script.size { script[at] } else { :silence }
-    is_done = @play(edit component, cue, patience) catch Violation(violation) { return violation }
+    is_done = @play(edit component, cue, edit early, patience) catch Violation(violation) {
+      return violation
+    }
+
     if is_done { at += 1 }
   }
 
@@ -58,16 +61,20 @@ fn Tester.make_try<State, Input, Output, C: Restartable<Input, Output>>(
 
 // Takes at most one step toward an event of a script, and returns true if it's done with that. The
 // component may answer differently this time, so the script's outputs only say when to listen.
+// Those that were found waiting before their turn are counted in early, and not waited for again.
 fn Tester.play<State, Input, Output, C: Component<Input, Output>>(
   edit self,
   edit component: C,
   cue: Label,
+  edit early: Size,
   patience: Duration,
 ) -> Bool fails Violation<State, Input, Output> | C.Failure {
   match cue {
     :input(input) => if choices.free_inputs(@tracker, @guide.interrupts).has(input) {
       @offer(edit component, input)
-      @tracker.history.last() == cue
+      was_sent = @tracker.history.last() == cue
+      if not was_sent { early += 1 }
+      was_sent
     } else if choices.awaits_response(@tracker) {
       @listen(edit component, patience)
       false
@@ -75,7 +82,12 @@ fn Tester.play<State, Input, Output, C: Component<Input, Output>>(
       true
     }
     :output(_) => {
-      if choices.may_speak(@tracker) { @listen(edit component, patience) }
+      if early > 0 {
+        early -= 1
+      } else if choices.may_speak(@tracker) {
+        @listen(edit component, patience)
+      }
+
       true
     }
     :silence => {

@@ -70,7 +70,7 @@ Automaton is Restartable<Int, Int> {
 }
 
 // Anything goes, but for the outputs 2 and 3.
-fn report_on(edit automaton: Automaton, seed: Int, tries: Size) -> FailureReport<Int, Int, Int>? {
+fn open_model() -> Model<Int, Int, Int> {
   var model = Model<Int, Int, Int>.new(0)
   model.allow_silence(0)
   for value in 0..2 {
@@ -78,7 +78,11 @@ fn report_on(edit automaton: Automaton, seed: Int, tries: Size) -> FailureReport
     model.output(0, value, 0)
   }
 
-  var tester = Tester.new(model, seed)
+  model
+}
+
+fn report_on(edit automaton: Automaton, seed: Int, tries: Size) -> FailureReport<Int, Int, Int>? {
+  var tester = Tester.new(open_model(), seed)
   _ = tester.run_with_restarts(edit automaton, 100, patience, tries) catch problem {
     return match problem {
       FailureReport(report) => report
@@ -171,5 +175,31 @@ test "tries are only left when no silence and no stretch of inputs can be left o
         }
       }
     }
+  }
+}
+
+test "the first try doesn't wait again for an output that it has read early" {
+  // Each input gets a reply, and the third is a fault.
+  reactions = List.filled_by(
+    3,
+    state => List.filled(2, Reaction { to: min(state + 1, 2), replies: [state] })
+      + [Reaction { to: state, replies: [] }],
+  )
+
+  var automaton = Automaton { reactions }, tester = Tester.new(open_model())
+
+  // By hand, the second input is sent before the first reply is read.
+  for step in ["send", "send", "listen", "listen", "send"] {
+    if step == "send" {
+      automaton.send(0)
+      tester.record_input(0)
+    } else {
+      tester.record_output(automaton.receive(patience) else panic("it's waiting"))
+    }
+  }
+
+  expect tester.run_with_restarts(edit automaton, 1, patience, tries: 1) fails FailureReport {
+    repeats: 1,
+    ..,
   }
 }
