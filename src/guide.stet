@@ -4,6 +4,7 @@
 // that comes to nothing makes its target more costly, so that other targets get their turn, and its
 // guesses too, so that other routes do. Nothing here affects a verdict.
 
+import bitset { BitSet }
 import graph
 import random
 import ./choices
@@ -41,9 +42,11 @@ pub type Guide {
   route: Route? = none,
   // How many random steps to take before the next route.
   detour: Size = 0,
-  last_detour: Size = 0,
+  pub readonly last_detour: Size = 0,
   // No target can be reached, which only a restart can change.
   pub readonly is_exhausted: Bool = false,
+  // States that are known to lead to no target, so that a search needn't go there.
+  finished: BitSet = BitSet.new(),
 }
   claim every method { @interrupts == old @interrupts }
 
@@ -144,6 +147,14 @@ pub fn Guide.abandon_route(edit self, tracker: Tracker) {
   if @route is not none { @give_up(tracker.machine, tracker.usage()) }
 }
 
+// Saves searching the whole model again after each restart. Only a restarting run calls this, since
+// it changes how later searches break ties, and so the advice that a seed gives.
+pub fn Guide.note_finished(edit self, tracker: Tracker) {
+  if @is_exhausted and tracker.candidates.any((state, _) => not @finished.has(state)) {
+    tracker.machine.add_reachable(tracker.candidates.keys(), edit @finished)
+  }
+}
+
 pub fn Guide.set_detour(edit self, steps: Size) { @detour = steps }
 
 // A silence isn't a transition, but listening once in each quiet state catches stray outputs.
@@ -195,7 +206,7 @@ fn Guide.cheapest_path(edit self, tracker: Tracker, usage: Usage, retry: Size?) 
       if edge.label is :restart { continue }
       setbacks = @setbacks[id]
       cost = step_cost * (1 + setbacks.on_the_way) + @doubt(usage, retry, :edge(id))
-      _ = @search.relax(search_step(edge.to, cost, id))
+      if not @finished.has(edge.to) { _ = @search.relax(search_step(edge.to, cost, id)) }
       if retry == id {
         _ = @search.relax(search_step(goal, 0, id))
       } else if retry is none and is_target(machine, usage, id) {

@@ -37,3 +37,25 @@ test "it never stops planning while there's something left to aim for" (seed: u6
     }
   }
 }
+
+test "no target is ever reached by way of a state that's been called finished" (seed: u64) {
+  var rng = random.new(seed)
+  for _ in 0..20 {
+    var tracker = Tracker.new(random_machine(edit rng))
+    var guide = Guide.new(tracker.machine, rng.below(1000), interrupts: true)
+    for _ in 0..60 {
+      _ = guide.advise(tracker)
+      guide.note_finished(tracker)
+      for id, edge in tracker.machine.edges {
+        if edge.label is :restart or not guide.finished.has(edge.from) { continue }
+        expect guide.finished.has(edge.to) and not is_target(tracker.machine, tracker.usage(), id)
+      }
+
+      inputs = choices.permitted_inputs(tracker).map(input => Label.input(input))
+      labels = choices.allowed_responses(tracker) + inputs
+      label: Label = if rng.chance(0.1) { :restart } else { labels[rng.below(labels.size)] }
+      expect tracker.record(label)
+      guide.follow(tracker, label)
+    }
+  }
+}

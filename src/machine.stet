@@ -128,6 +128,17 @@ pub fn Machine.owes(self, state: Size) -> Bool {
   not @outgoing[state].any(id => @edges[id].label is :silence)
 }
 
+// Adds the states that these lead to without a restart. It doesn't look beyond one that's there.
+pub fn Machine.add_reachable(self, starts: [Size], edit reached: BitSet) {
+  var pending = starts.filter(state => reached.add(state))
+  while pending.pop() is some(state) {
+    for id in @outgoing[state] {
+      edge = @edges[id]
+      if edge.label is not :restart and reached.add(edge.to) { pending.push(edge.to) }
+    }
+  }
+}
+
 fn choosing_states(transitions: [Edge], is_excused: [Bool]) -> BitSet {
   claim every state: Int {
     result.has(state) == has_choice(transitions, is_excused, state)

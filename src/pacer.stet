@@ -6,6 +6,7 @@
 // allowed 1, 2, 1, 4, 1, 2, 1, 8… times the least length, which gives each length the same share of
 // the steps.
 
+import bitset { BitSet }
 import ./guide { Guide }
 import ./machine { Machine }
 import ./tracker { Tracker }
@@ -30,15 +31,9 @@ pub fn Pacer.new(transitions: Size) -> Pacer { Pacer { transitions } }
 
 // How many transitions some path from the start leads to. No restart helps with the others.
 pub fn Pacer.count_reachable(self, machine: Machine) -> Size {
-  var reached = Set.of([Size(0)]), done = 0, count = 0
-  while done < reached.size {
-    ids = machine.outgoing[reached.key_at(done)].filter(id => id < @transitions)
-    reached.extend(ids.map(id => machine.edges[id].to))
-    count += ids.size
-    done += 1
-  }
-
-  count
+  var reached = BitSet.new()
+  machine.add_reachable([0], edit reached)
+  machine.edges[..@transitions].count(edge => reached.has(edge.from))
 }
 
 // Counts a step, and says whether the session should end so that goal transitions can be covered.
@@ -66,7 +61,10 @@ pub fn Pacer.begin_session(edit self, tracker: Tracker, edit guide: Guide) {
     guide.set_detour(0)
   } else {
     if @age > @review_at { @turn += 1 }
-    @review_at = least_length << @turn.trailing_zeros()
+
+    // The guide makes its detours longer so as to search less often, and restarts mustn't undo
+    // that.
+    @review_at = max(least_length << @turn.trailing_zeros(), guide.last_detour)
   }
 
   @age = 0

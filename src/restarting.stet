@@ -52,6 +52,7 @@ fn Tester.run_sessions<State, Input, Output, C: Restartable<Input, Output>>(
       @guide.advise(@tracker)
     }
 
+    @guide.note_finished(@tracker)
     has_lingered = advice is :listen and not choices.awaits_response(@tracker)
     match advice {
       :send(input) => @offer(edit component, input)
