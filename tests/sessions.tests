@@ -86,3 +86,57 @@ test "a correct component passes, and is only restarted when the rules allow" (s
     expect taken == 2 * steps or not model.awaits_response(line.current.passed)
   }
 }
+
+// Gives the first response that a model allows, but only to someone who waits.
+type Bore { shadow: Tester<Int, Int, Int> }
+
+Bore is Component<Int, Int> {
+  fn send(edit self, input: Int) {
+    @shadow.record_input(input) catch _ { panic("it wasn't ready") }
+  }
+
+  fn receive(edit self, wait: Duration) -> Int? {
+    if wait == 0s { return none }
+    response = @shadow.allowed_responses()[0]
+    match response {
+      :output(output) => @shadow.record_output(output)
+      :silence => @shadow.record_silence()
+    } catch _ {
+      panic("that response was allowed")
+    }
+
+    if response is :output(output) { output } else { none }
+  }
+}
+
+Bore is Restartable<Int, Int> {
+  fn restart(edit self) { @shadow.record_restart() }
+}
+
+// The seeds are fixed, since steering is a heuristic, and a long enough search would find bad luck.
+test "it covers whatever a few short random sessions do, though the component never varies" {
+  for seed in 0..100 {
+    var rng = random.new(seed)
+    model = random_model(edit rng)
+    interrupts = rng.chance(0.5)
+    var walker = Bore { shadow: Tester.new(model.built()) }
+    for step in 1..=60 {
+      must_wait = not interrupts and model.awaits_response(walker.shadow.history())
+      if step % 12 == 0 {
+        walker.restart()
+      } else if not must_wait
+          and rng.chance(0.7)
+          and rng.choice(walker.shadow.permitted_inputs()) is some(input) {
+        walker.send(input)
+      } else {
+        _ = walker.receive(patience)
+      }
+    }
+
+    var tester = Tester.new(model.built(), seed, interrupts)
+    var bore = Bore { shadow: Tester.new(model.built()) }
+    covered = tester.run_with_restarts(edit bore, 2000, patience, tries: 0).definite
+    missed = walker.shadow.summary().definite.filter(move => not covered.has(move))
+    expect (seed, missed) == (seed, [])
+  }
+}
