@@ -2,7 +2,8 @@
 
 import bitset { BitSet }
 import ./explanations { is_possible }
-import ./machine { Edge, Label, drift_stays_inside, drifts_join, drifts_to }
+import ./machine { Edge, Label, Machine, drift_stays_inside, drifts_join, drifts_to }
+import ./moments { is_refused }
 import ./tracker { Tracker, candidates_are_the_possible_states, hidden_moves_lead_to_candidates }
 
 // The outputs that the tracker would accept, in order, and then silence if it would accept that.
@@ -110,11 +111,26 @@ pub fn free_inputs(tracker: Tracker, interrupts: Bool) -> Set<Size> {
 
 // Some output is allowed.
 pub fn may_speak(tracker: Tracker) -> Bool {
+  claim result == any edge in tracker.machine.edges {
+    edge.label is :output(_) and is_possible(tracker.machine.edges, tracker.history, edge.from)
+  }
+
   allowed_responses(tracker).any(label => label is :output(_))
 }
 
+// After this history, no input is permitted and no output is allowed.
+pub spec fn is_dead_after(machine: Machine, history: [Label]) -> Bool {
+  (every input: Size { is_refused(machine, history, input) }) and every edge in machine.edges {
+    edge.label is not :output(_) or not is_possible(machine.edges, history, edge.from)
+  }
+}
+
 pub fn is_dead_end(tracker: Tracker) -> Bool {
-  permitted_inputs(tracker).is_empty() and not may_speak(tracker)
+  claim result == is_dead_after(tracker.machine, tracker.history)
+
+  inputs = permitted_inputs(tracker)
+  prove inputs.is_empty() or not is_refused(tracker.machine, tracker.history, inputs.key_at(0))
+  inputs.is_empty() and not may_speak(tracker)
 }
 
 // Each possible state drifts to an anchor, which is then possible too, and takes all that it does.

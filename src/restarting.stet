@@ -24,11 +24,24 @@ pub fn Tester.run_with_restarts<State, Input, Output, C: Restartable<Input, Outp
   tries: Size,
 ) -> Summary<State, Input, Output>
     fails FailureReport<State, Input, Output> | C.Failure | C.RestartFailure {
+  spec start = (old @tracker).history.size
+
+  claim if succeeds { result == @summary() and @has_taken(steps, start) }
+  claim if fails FailureReport(report) { @is_true(report) and report.tries <= tries }
+
   @run_sessions(edit component, steps, patience) catch Violation(first) {
     fail @shorten(edit component, first, tries, patience)
   }
 
   @summary()
+}
+
+// Since its history had the size start, a run has taken its steps, and collected what was owed.
+spec fn Tester.has_taken(self, steps: Int, start: Int) -> Bool {
+  taken = @tracker.history.size - start
+  taken <= 2 * steps
+    and (taken >= steps or choices.is_dead_after(@tracker.machine, []))
+    and (taken == 2 * steps or not @may_be_owed_response() or @tracker.history.last() == :silence)
 }
 
 fn Tester.run_sessions<State, Input, Output, C: Restartable<Input, Output>>(
@@ -37,6 +50,13 @@ fn Tester.run_sessions<State, Input, Output, C: Restartable<Input, Output>>(
   steps: Size,
   patience: Duration,
 ) fails Violation<State, Input, Output> | C.Failure | C.RestartFailure {
+  spec start = (old @tracker).history.size
+
+  claim if succeeds { @has_taken(steps, start) }
+  claim if fails Violation(violation) {
+    not @allows(violation.observed) and @is_reported_by(violation, violation.observed)
+  }
+
   is_start_dead = choices.is_dead_end(Tracker.new(@tracker.machine))
   goal = if is_start_dead { 0 } else { @pacer.count_reachable(@tracker.machine) }
 
@@ -44,15 +64,11 @@ fn Tester.run_sessions<State, Input, Output, C: Restartable<Input, Output>>(
   // a listen with no response awaited.
   var listens = 0, has_lingered = false
   for step in 0..steps {
-    advice = if step == steps - 1 {
-      Advice.listen
-    } else if @pacer.is_due(@tracker, @guide, goal) {
-      if @has_heard_enough(listens, has_lingered) { :stop } else { :listen }
-    } else {
-      @guide.advise(@tracker)
-    }
+    invariant @tracker.history.size == start + step
+    invariant listens >= 0 and @ends_with_responses(listens)
+    invariant if has_lingered { listens > 0 }
 
-    @guide.note_finished(@tracker)
+    advice = if step == steps - 1 { Advice.listen } else { @choose(goal, listens, has_lingered) }
     has_lingered = advice is :listen and not choices.awaits_response(@tracker)
     match advice {
       :send(input) => @offer(edit component, input)
@@ -69,18 +85,55 @@ fn Tester.run_sessions<State, Input, Output, C: Restartable<Input, Output>>(
   @collect(edit component, steps, patience)
 }
 
-// A restart mustn't hide a missing response, or drop a stray one unheard. A model may always owe a
-// response, so there's a limit.
-fn Tester.has_heard_enough(self, listens: Size, has_lingered: Bool) -> Bool {
-  @tracker.history.last() == :silence
+// The guide's advice, unless the session is due to end. :stop calls for a restart.
+fn Tester.choose(edit self, goal: Size, listens: Size, has_lingered: Bool) -> Advice {
+  proved require @ends_with_responses(listens) and (listens > 0 or not has_lingered)
+  claim identical(@tracker, old @tracker)
+  claim if result is :send(input) { @is_free_to_send(input) }
+  claim if result is :stop {
+    @may_restart() and (goal > 0 or @tracker.history.last() == :silence)
+  }
+
+  if not @pacer.is_due(@tracker, @guide, goal) {
+    advice = @guide.advise(@tracker)
+    @guide.note_finished(@tracker)
+    return advice
+  }
+
+  // A restart mustn't hide a missing response, or drop a stray one unheard. A model may always owe
+  // a response, so there's a limit.
+  has_heard_enough = @tracker.history.last() == :silence
     or (has_lingered and not choices.awaits_response(@tracker))
     or listens >= @model.states.size
+  if has_heard_enough { :stop } else { :listen }
 }
 
 fn Tester.restart<State, Input, Output, C: Restartable<Input, Output>>(edit self, edit component: C)
     fails C.RestartFailure {
+  proved require @may_restart()
+  claim if fails {
+    identical(self, old self)
+  } else {
+    @tracker.history == old @tracker.history + [:restart]
+  }
+
   component.restart()
   @guide.abandon_route(@tracker)
   @record_restart()
   @pacer.begin_session(@tracker, edit @guide)
+}
+
+// A restart wouldn't come straight after an input, or while a response may be about to come.
+spec fn Tester.may_restart(self) -> Bool {
+  @ends_with_responses(1)
+    and (not choices.is_in_debt(@tracker)
+      or @tracker.history.last() == :silence
+      or @ends_with_responses(@model.states.size))
+}
+
+// The last so many events are outputs and silences, with no input or restart among them.
+spec fn Tester.ends_with_responses(self, count: Int) -> Bool {
+  history = @tracker.history
+  count <= history.size
+    and every at in history.size - count..history.size { history[at] is :output(_) | :silence }
 }

@@ -88,7 +88,9 @@ fn Tester.listen<State, Input, Output, C: Component<Input, Output>>(
   edit component: C,
   patience: Duration,
 ) fails Violation<State, Input, Output> | C.Failure {
+  claim if succeeds { @tracker.history.last() is some(:output(_) | :silence) }
   claim @tracker.history.size == (old @tracker).history.size + Int(succeeds)
+  claim (old @tracker).history.is_prefix_of(@tracker.history)
   claim if fails Violation(violation) {
     not @allows(violation.observed) and @is_reported_by(violation, violation.observed)
   }
@@ -107,8 +109,10 @@ fn Tester.offer<State, Input, Output, C: Component<Input, Output>>(
   edit component: C,
   number: Size,
 ) fails Violation<State, Input, Output> | C.Failure {
-  proved require choices.is_permitted(@tracker, number)
+  proved require @is_free_to_send(number)
+  claim if succeeds { @tracker.history.last() is some(:output(_) | :input(_)) }
   claim @tracker.history.size == (old @tracker).history.size + Int(succeeds)
+  claim (old @tracker).history.is_prefix_of(@tracker.history)
   claim if fails Violation(violation) {
     not @allows(violation.observed) and @is_reported_by(violation, violation.observed)
   }
@@ -120,13 +124,21 @@ fn Tester.offer<State, Input, Output, C: Component<Input, Output>>(
   }
 }
 
-// Every input of a run is sent from here, so that each is proved to be permitted.
+// The input is permitted, and `interrupts: false` doesn't say to wait.
+spec fn Tester.is_free_to_send(self, number: Size) -> Bool {
+  choices.is_permitted(@tracker, number)
+    and (@guide.interrupts
+      or not choices.is_in_debt(@tracker)
+      or @tracker.history.last() == :silence)
+}
+
+// Every input of a run or a try is sent from here, so that none is one that has to be withheld.
 fn Tester.send<State, Input, Output, C: Component<Input, Output>>(
   edit self,
   edit component: C,
   number: Size,
 ) fails C.Failure {
-  proved require choices.is_permitted(@tracker, number)
+  proved require @is_free_to_send(number)
   claim if fails {
     identical(self, old self)
   } else {

@@ -2,6 +2,28 @@
 
 part of livespec
 
+// At some earlier moment the model rejected this response, and the violation says exactly how the
+// test stood then.
+spec fn Tester.has_met(self, violation: Violation<State, Input, Output>) -> Bool {
+  any earlier: Tester<State, Input, Output> {
+    identical(earlier.model, @model)
+      and earlier.tracker.history.is_prefix_of(@tracker.history)
+      and not earlier.allows(violation.observed)
+      and earlier.is_reported_by(violation, violation.observed)
+  }
+}
+
+// Both violations happened, on the same response, and the shortest is the first unless a repeat
+// beat it.
+spec fn Tester.is_true(self, report: FailureReport<State, Input, Output>) -> Bool {
+  @has_met(report.first)
+    and @has_met(report.shortest)
+    and report.shortest.observed == report.first.observed
+    and (report.shortest == report.first
+      or (report.repeats > 0 and report.shortest.history.size < report.first.history.size))
+    and report.repeats <= report.tries
+}
+
 // Makes at most this many tries, after the violation that the tester has just met.
 fn Tester.shorten<State, Input, Output, C: Restartable<Input, Output>>(
   edit self,
@@ -10,9 +32,14 @@ fn Tester.shorten<State, Input, Output, C: Restartable<Input, Output>>(
   tries: Size,
   patience: Duration,
 ) -> FailureReport<State, Input, Output> {
+  proved require not @allows(first.observed) and @is_reported_by(first, first.observed)
+  claim @is_true(result) and result.first == first and result.tries <= tries
+
   var report = FailureReport { first, shortest: first, tries: 0, repeats: 0 }
   var shortener = Shortener.new(@tracker.history.last_items(first.history.size))
   while report.tries < tries and shortener.next_script() is some(script) {
+    invariant @is_true(report) and report.first == first and report.tries <= tries
+
     report.tries += 1
     start = @tracker.history.size + 1  // The try's history begins after its restart.
     outcome = @make_try(edit component, script, report.shortest.history.size, patience) catch _ {
@@ -41,6 +68,15 @@ fn Tester.make_try<State, Input, Output, C: Restartable<Input, Output>>(
   longest: Size,
   patience: Duration,
 ) -> Violation<State, Input, Output>? fails C.Failure | C.RestartFailure {
+  claim (old @tracker).history.is_prefix_of(@tracker.history)
+  claim if succeeds {
+    @tracker.history.size <= (old @tracker).history.size + longest + 2
+  }
+
+  claim if succeeds and result is some(violation) {
+    not @allows(violation.observed) and @is_reported_by(violation, violation.observed)
+  }
+
   component.restart()
   @record_restart()
 
@@ -69,6 +105,12 @@ fn Tester.play<State, Input, Output, C: Component<Input, Output>>(
   edit early: Size,
   patience: Duration,
 ) -> Bool fails Violation<State, Input, Output> | C.Failure {
+  claim (old @tracker).history.is_prefix_of(@tracker.history)
+  claim @tracker.history.size <= (old @tracker).history.size + 1
+  claim if fails Violation(violation) {
+    not @allows(violation.observed) and @is_reported_by(violation, violation.observed)
+  }
+
   match cue {
     :input(input) => if choices.free_inputs(@tracker, @guide.interrupts).has(input) {
       @offer(edit component, input)
