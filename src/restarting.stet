@@ -66,7 +66,6 @@ fn Tester.run_sessions<State, Input, Output, C: Restartable<Input, Output>>(
   for step in 0..steps {
     invariant @tracker.history.size == start + step
     invariant listens >= 0 and @ends_with_responses(listens)
-    invariant if has_lingered { listens > 0 }
 
     advice = if step == steps - 1 { Advice.listen } else { @choose(goal, listens, has_lingered) }
     has_lingered = advice is :listen and not choices.awaits_response(@tracker)

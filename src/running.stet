@@ -42,6 +42,7 @@ pub fn Tester.run<State, Input, Output, C: Component<Input, Output>>(
   }
 
   for step in 0..steps {
+    // Each step records one event.
     invariant @tracker.history.size == (old @tracker).history.size + step
 
     // The last step listens, so that the last input's first response is checked too.
