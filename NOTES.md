@@ -40,8 +40,8 @@ The spec leaves these open.
 - Either kind of run goes on at random once everything is covered, and its last step always listens.
 - If the component's `send` fails, the input isn't recorded, though it may have arrived. Restart before going on.
 - A restarting run makes no restart for the sake of a transition that no path from the start leads to.
-- It listens just before each restart that isn't a try's, so a stray output isn't dropped unheard. Only listens with the full patience count toward rule 11.
+- Before a restart that isn't a try's, it listens once more than what's owed needs, so that a stray output isn't dropped unheard, unless the last event was a silence or rule 11's count has been reached. Only listens with the full patience count toward rule 11.
 - How long its sessions are carries over from one restarting run to the next, so many short runs still get restarts and long sessions.
-- A try plays a silence by listening until there is one, and does the same after its last input. It only listens for an output of the history if the model allows one then.
+- A try plays a silence by listening until there is one, and does the same after its last input. It only listens for an output of the history if the model allows one then, and it hasn't already found one waiting before its turn.
 - The tries after the first play parts of the shortest failure so far. Once the component has answered the same events in two ways, a miss proves nothing, so they're picked at random and all of them are used.
 - After the tries, the tester stands where the last one ended. Restart before going on.

@@ -64,6 +64,7 @@ model.input("closed", "log in", "active")
 |-|-|
 | `Tester.new(model, seed: 0, interrupts: true)` | Starts a test. The same seed and events give the same choices. |
 | `run(edit component, steps, patience)` | Drives a `Component`, and returns the summary. It stops early only if nothing more can happen. After its steps it goes on listening, at most `steps` more times, while a possible state owes a response and the last event wasn't a silence. |
+| `run_with_restarts(edit component, steps, patience, tries)` | The same for a `Restartable` component, which it restarts when that helps. After a violation, it looks for a shorter one. See below. |
 | `next_step()` | For a loop of your own: suggests `:send(input)`, `:listen` or `:stop`. |
 | `record_input(input)` | Fails with `ForbiddenInput` unless every possible state takes the input. |
 | `record_output(output)`, `record_silence()` | Fail with a `Violation` unless some possible state allows it. |
@@ -71,7 +72,7 @@ model.input("closed", "log in", "active")
 | `summary()` | Sorts the transitions into `definite`, `possible` and `untested`, and lists those that were `held_back`. |
 | `possible_states()`, `permitted_inputs()`, `allowed_responses()`, `history()` | Say where the test stands. |
 
-**A run that passes may have tested little, so check the summary.** `run` never restarts the component, and it passes if a response is still owed when its extra listens are used up.
+**A run that passes may have tested little, so check the summary.** `run` never restarts the component. Either kind of run passes if a response is still owed when its extra listens are used up.
 
 **The summary says which inputs were held back.** An input is *withheld* while a possible state doesn't take it, or while `interrupts: false` says to wait, even if that's for ever. The *moments* of a test are its start, and just after each recorded event or restart. An untested transition on an input is *held back* if its first state was possible at some moments, and its input was withheld at every one of them. It's held back *by* the possible states that didn't take the input at the first of those, or, if all took it, by those that owed a response. Each item of `held_back` has the `transition` and the states that it's held back `by`, all in the model's order. Those transitions are in `untested` too, and print like this.
 ```text
@@ -81,6 +82,27 @@ model.input("closed", "log in", "active")
 **Record events in the order that the component saw them.** `run` reads any output that's waiting before it sends. But over a pipe or a network, an output can cross an input on the way. Either allow for that in the model, or pass `interrupts: false`, which withholds inputs while a response may be owed, unless the last event was a silence. An unprompted output that crosses an input always needs the model to allow for it.
 
 Each possible state keeps about two bits for each transition and state of the model, and each step copies them. With 120,000 transitions and one possible state, a step takes about 10 µs, or more once the untested transitions are few and far away. With 8,000 transitions and some thousand possible states, it takes about 2 ms. When a transition is first withheld, the tester keeps a list of the possible states, and `summary()` searches that list once for each input that's still held back.
+
+## Restarting, and shortening a failure
+Give your component a restart, which puts it back at its start and drops its waiting outputs. It may fail, as a send may. With the kettle above, import `Restartable` too, and add this.
+```stet
+Kettle is Restartable<Text, Text> {
+  fn restart(edit self) { @replies = Deque() }
+}
+```
+Then `tester.run_with_restarts(edit kettle, steps: 100, patience: 2s, tries: 1000)` follows the rules of `run`, and goes on from where the tester stands. A restart is one step, and is only recorded if it succeeds.
+
+- **It restarts when nothing more can happen.** It only ends early if a fresh start permits no input and allows no output either.
+- **It restarts when a session has stopped covering transitions,** while some that the start leads to aren't definitely covered. Most of those sessions are short, but some get ever longer, so a fault that needs a long session still shows. With one reply that never comes, a fault at the 300th request shows within 20,000 steps. It doesn't avoid inputs that end a session, so leave a quit out of the model to look for such a fault.
+- **It listens first.** No such restart comes straight after an input. None comes while a possible state owes a response and the last event wasn't a silence, unless the run has listened, since the last input or restart, as many times as the model has states.
+
+**After a violation it makes *tries*,** up to the limit, which use no steps. Each restarts the component and plays some of the failing history again, with the same patience, and the first plays all of it. A try is recorded and judged as usual, leaves out any input that has to be withheld, and ends once its history is longer than the shortest failure's. It's a *repeat* if it ends in a violation with the same observed response as the first. Any other violation only ends that try, and the component's own failure ends them all.
+
+The run then fails with a `FailureReport`. It holds the `first` violation, the `shortest`, the number of `tries` begun and the number of `repeats`. The shortest is whichever of the first and the repeats has the fewest events, and the earliest on a tie. It prints on one line, as it does here for a kettle that never answers.
+```text
+unexpected silence; allowed: output empty, output boiled; possible states: heating, hot; history: input press; events at first: 1; tries: 2; repeats: 1
+```
+**A shorter failure may still exist,** even if tries were left unused. With a component that always answers alike, they're only left when leaving out any one silence, or any stretch of consecutive inputs, gives no shorter repeat. For a failure with n inputs, finding that out takes about 1.5 × n² tries. If the component's answers are seen to vary, all the tries are used, unless the shortest has no events. The tester keeps 16 bytes for each event, in tries too.
 
 ## What's proved
 An *explanation* is a path through the model that accounts for everything that was recorded, and a state is *possible* if one ends there.
@@ -101,22 +123,30 @@ An *explanation* is a path through the model that accounts for everything that w
 - So each possible state has a transition for a permitted input, or has no choice but to move on unseen.
 - With `interrupts: false`, it advises no input while a possible state owes a response, unless the last event was a silence.
 - It advises `:stop` only just after a silence, when no input is permitted and no output is allowed.
-- The step of `run` that sends is only given permitted inputs. A `Violation` that `run` raises is a true one, and otherwise its result is `summary()`.
+- The step that sends, in either kind of run and in a try, is never given an input that has to be withheld.
+- A `Violation` that `run` raises is a true one, and otherwise its result is `summary()`.
 - `run` records at most twice `steps` events. If it passes with fewer, no possible state owes a response, or the last event was a silence.
+
+**Restarting runs**
+- One that passes returns `summary()`. It has recorded at least `steps` events and restarts, unless a fresh start permits no input and allows no output, and at most twice as many. With fewer than that, no possible state owes a response, or the last event was a silence.
+- Outside the tries, the step that restarts is only reached just after an output or a silence. If a possible state owes a response, that was a silence, or there have been as many outputs and silences in a row as the model has states.
+- A report's `first` and `shortest` were each rejected by the model at some moment of the test, and hold exactly what a `Violation` would have held then. They have the same observed response. The shortest is the first, unless there was a repeat and it has fewer events. There are no more repeats than tries, and no more tries than the limit.
 
 **Ending.** `Tester.new` and the four `record_` methods come to an end, even if hidden moves form loops.
 
 ### Where the proofs stop
 - They're about calls that return or fail, and most don't rule out a panic. Some indexes, and the steering's own bookkeeping, are checked at run time.
 - The tracking works on numbers that stand for your values, and is proved for any model. `Model` and `Tester` are proved for Ints and for the demo's types. Your own release proves some of their inner conditions again for your types, which can add most of a minute the first time.
-- They go by what was recorded. No claim speaks of the calls that `run` makes to your component.
+- They go by what was recorded. No claim speaks of the calls that a run makes to your component.
 - An input that a state only takes by a hidden move is assumed to wait for it, and a component that has to move on is assumed not to go round a loop of hidden moves for ever.
 - Advice is only proved to be safe. Always advising `:listen` would meet those claims.
 
 ### What's only tested
 - **`run`'s dealings with the component:** that it takes all its steps, waits for all of the patience, reads a waiting output first, records just what passed, ends at the first failure or violation, listens last, and after its steps only listens, and only for what may be owed. It's run against components that are correct, faulty, slow or cut off, all in the same process.
+- **Restarts:** that they come when they help and not once everything is covered, that long sessions still come, and that the listens before one have the full patience.
+- **Tries:** that a violation is reported whatever happens in them, what they play and when they end, that their counts are exact, that the shortest is the best of the repeats, and when some are left unused.
 - **Steering:** that it reaches distant transitions, gets round those that never happen, follows a hidden move with something that shows it, listens in each quiet state and follows its seed. It's a heuristic, and doesn't promise to cover all that could be covered. It's slow where many moves that never happen can't be told from those that do, since it has to try them in combination. That `next_step` ends isn't proved.
-- **Speed:** that following hidden moves takes only a few passes over them, on lines, grids and loops of 2,000 states, and that holding thousands of transitions back doesn't slow a test much.
+- **Speed:** that following hidden moves takes only a few passes over them, on lines, grids and loops of 2,000 states, that holding thousands of transitions back doesn't slow a test much, and that restarts don't either.
 - `Model.explore`, the printed reports and their escapes, the order of the lists other than `transitions()`, `history()` and `possible_states()`, that `held_back` repeats nothing, and that some response is always allowed.
 
 The tests also compare the verdicts, the permitted inputs, the coverage and what's held back with a search through every explanation, on random models.
