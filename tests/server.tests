@@ -55,6 +55,7 @@ fn mail_steps() -> List<(Str, List<Str>, List<Str>)> {
 pub type Fault =
   | no_fault
   | fails_get(Int)
+  | ignores_get(Int)
   | stalls_in_second_session
   | says_no_in_sessions(Int)
   | fails_three_recipients
@@ -90,6 +91,7 @@ fn Server.reply(edit self) -> Text? {
   is_get = move.from.ends_with(".get")
   match @fault {
     :fails_get(count) if is_get and @count("get") == count => "error"
+    :ignores_get(count) if is_get and @count("get") == count => none
     :starts_cold if is_get and @count("put") == 0 => "cold"
     :starts_cold if is_get and @count("get") == 3 => "error"
     :fails_three_recipients if output == "354" and @recipients >= 3 => "500"

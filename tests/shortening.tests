@@ -135,3 +135,12 @@ test "a fault that's missed isn't given up on while there are tries left" {
   report = failure_of(edit tester, edit server, 10, tries: 50)
   expect report.tries == 50 and report.repeats == 0 and report.shortest == report.first
 }
+
+test "a missing response is shortened too" {
+  var model = getting(["ok"])
+  add_request(edit model, "idle", "noop", ["ok"])
+  var tester = Tester.new(model, each(0..10), interrupts: each(true, false))
+  var server = Server.new(model, :ignores_get(3))
+  expect "{failure_of(edit tester, edit server, 1000, tries: 200).shortest}"
+    == "unexpected silence; allowed: output ok; possible states: idle.get; history: input get, output ok, input get, output ok, input get"
+}
