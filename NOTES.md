@@ -10,6 +10,8 @@ The spec leaves these open.
 - **Does a restarting run avoid an input that ends the session, such as a quit?** No. It chooses inputs as a run does, so a fault that needs a long session is unlikely to show while the model offers a way out at every turn.
 - **What does a try do with an input that a run would withhold?** It listens while a response is awaited, and then leaves the input out if it's still not permitted. It never adds an input or changes their order, even where sending one again would get it back on track.
 - **What goes with a stretch of inputs that's left out?** The ticket doesn't say, so several ways are tried: without the outputs and silences among and after those inputs, with just the silences, and with both. The first two are also tried without listening for any of the history's outputs.
+- **What does a run do with less than the patience left?** It can't hear a silence any more, and one listen to a quiet component would use up all its time. So where the model allows silence, it sends an input instead if it's free to. It also restarts without waiting for a stray output, if the last event was an output and no other is allowed. An optional or stray output that isn't already waiting may then be missed. A last step and a try listen as usual.
+- **What if a wait that the limit cut short comes back empty before the limit?** The component has said that nothing comes in the time that was left, so the run ends, or the tries do.
 
 ## Rules that must always hold
 1. My component's output is rejected only when no state consistent with the whole history permits it, and then it always is.
@@ -24,6 +26,9 @@ The spec leaves these open.
 10. My component is never sent an input that it might not be ready for, even in a try.
 11. A restart that's made for coverage doesn't hide a missing response. None comes straight after an input. None comes while a possible state owes a response and the last event wasn't a silence, unless the run has listened, since the last input or restart, as many times as the model has states.
 12. A transition that never happens doesn't put off a useful restart for ever, and restarts don't keep a fault that needs a long session from showing.
+13. A run never asks my component to wait past the time limit, and never calls it once time is up.
+14. With no limit, or one that's far off, a run makes the same calls and gives the same result as if there were no such thing, about as fast.
+15. Running out of time is never a failure, and never loses one. A wait that's shorter than the patience is never taken for a silence.
 
 ## Other rules
 - A transition that's added twice counts once.
@@ -37,11 +42,13 @@ The spec leaves these open.
 - A transition whose first state was never possible is just untested, even if only a held-back one leads there.
 - States, inputs and outputs are listed in the order that the model met them, and silence comes last.
 - A report doesn't escape a backslash, so a real `\n` of two characters prints like a line feed. A record or a variant is first printed in Stet's own way, which shows a carriage return in its text as `\x0d` and a tab as `\x09`.
-- Either kind of run goes on at random once everything is covered, and its last step always listens.
+- Either kind of run goes on at random once everything is covered, and its last step always listens, unless time is up.
 - If the component's `send` fails, the input isn't recorded, though it may have arrived. Restart before going on.
 - A restarting run makes no restart for the sake of a transition that no path from the start leads to.
-- Before a restart that isn't a try's, it listens once more than what's owed needs, so that a stray output isn't dropped unheard, unless the last event was a silence or rule 11's count has been reached. Only listens with the full patience count toward rule 11.
+- Before a restart that isn't a try's, it listens once more than what's owed needs, so that a stray output isn't dropped unheard, unless the last event was a silence or rule 11's count has been reached. The look for a waiting output before a send doesn't count toward rule 11. A listen that the time limit cuts short does, if it hears an output.
 - How long its sessions are carries over from one restarting run to the next, so many short runs still get restarts and long sessions.
 - A try plays a silence by listening until there is one, and does the same after its last input. It only listens for an output of the history if the model allows one then, and it hasn't already found one waiting before its turn.
-- The tries after the first play parts of the shortest failure so far. Once the component has answered the same events in two ways, a miss proves nothing, so they're picked at random and all of them are used.
+- The tries after the first play parts of the shortest failure so far. Once the component has answered the same events in two ways, a miss proves nothing, so they're picked at random and all of them are used, if there's time.
 - After the tries, the tester stands where the last one ended. Restart before going on.
+- A receive that's under way when time is up is judged as usual, if it gives an output or had the full patience.
+- A negative time limit is like one of zero.
