@@ -8,6 +8,7 @@ pub module
 part src/model, src/reports, src/running, src/restarting, src/trying
 
 import ./src/choices
+import ./src/deadline { Deadline, OutOfTime }
 import ./src/explanations { Path, explains, is_possible, takes_edge }
 import ./src/guide { Advice, Guide }
 import ./src/holds { Hold, Holds, the_past_stays }

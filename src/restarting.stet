@@ -15,22 +15,29 @@ pub trait Restartable<Input, Output>: Component<Input, Output> {
 // if nothing can happen after a restart either.
 //
 // After a violation it makes at most this many tries, which each restart the component and play
-// some of the failing history again, and then it fails with a report.
+// some of the failing history again, and then it fails with a report. The tries share the
+// time limit, which a slow send or restart can overrun.
 pub fn Tester.run_with_restarts<State, Input, Output, C: Restartable<Input, Output>>(
   edit self,
   edit component: C,
   steps: Size,
   patience: Duration,
   tries: Size,
+  time_limit: Duration? = none,
 ) -> Summary<State, Input, Output>
-    fails FailureReport<State, Input, Output> | C.Failure | C.RestartFailure {
+    fails FailureReport<State, Input, Output> | C.Failure | C.RestartFailure uses Clock {
   spec start = (old @tracker).history.size
 
   claim if succeeds { result == @summary() and @has_taken(steps, start) }
   claim if fails FailureReport(report) { @is_true(report) and report.tries <= tries }
 
-  @run_sessions(edit component, steps, patience) catch Violation(first) {
-    fail @shorten(edit component, first, tries, patience)
+  deadline = Deadline.after(time_limit)
+  @run_sessions(edit component, steps, patience, deadline) catch problem {
+    match problem {
+      Violation(first) => fail @shorten(edit component, first, tries, patience, deadline)
+      OutOfTime(_) => {}
+      else => fail problem
+    }
   }
 
   @summary()
@@ -49,7 +56,8 @@ fn Tester.run_sessions<State, Input, Output, C: Restartable<Input, Output>>(
   edit component: C,
   steps: Size,
   patience: Duration,
-) fails Violation<State, Input, Output> | C.Failure | C.RestartFailure {
+  deadline: Deadline,
+) fails Violation<State, Input, Output> | OutOfTime | C.Failure | C.RestartFailure {
   spec start = (old @tracker).history.size
 
   claim if succeeds { @has_taken(steps, start) }
@@ -70,18 +78,18 @@ fn Tester.run_sessions<State, Input, Output, C: Restartable<Input, Output>>(
     advice = if step == steps - 1 { Advice.listen } else { @choose(goal, listens, has_lingered) }
     has_lingered = advice is :listen and not choices.awaits_response(@tracker)
     match advice {
-      :send(input) => @offer(edit component, input)
+      :send(input) => @offer(edit component, input, deadline)
       :listen => {
-        @listen(edit component, patience)
+        @listen(edit component, patience, deadline)
         listens += 1
       }
-      :stop => if is_start_dead { break } else { @restart(edit component) }
+      :stop => if is_start_dead { break } else { @restart(edit component, deadline) }
     }
 
     if @tracker.history.last() is some(:input(_) | :restart) { listens = 0 }
   }
 
-  @collect(edit component, steps, patience)
+  @collect(edit component, steps, patience, deadline)
 }
 
 // The guide's advice, unless the session is due to end. :stop calls for a restart.
@@ -107,8 +115,11 @@ fn Tester.choose(edit self, goal: Size, listens: Size, has_lingered: Bool) -> Ad
   if has_heard_enough { :stop } else { :listen }
 }
 
-fn Tester.restart<State, Input, Output, C: Restartable<Input, Output>>(edit self, edit component: C)
-    fails C.RestartFailure {
+fn Tester.restart<State, Input, Output, C: Restartable<Input, Output>>(
+  edit self,
+  edit component: C,
+  deadline: Deadline,
+) fails OutOfTime | C.RestartFailure {
   proved require @may_restart()
   claim if fails {
     identical(self, old self)
@@ -116,6 +127,7 @@ fn Tester.restart<State, Input, Output, C: Restartable<Input, Output>>(edit self
     @tracker.history == old @tracker.history + [:restart]
   }
 
+  deadline.check()
   component.restart()
   @guide.abandon_route(@tracker)
   @record_restart()

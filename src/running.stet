@@ -9,8 +9,8 @@ pub trait Component<Input, Output> {
   send(edit self, input: Input) fails Self.Failure
 
   // Returns the oldest output that hasn't been received, or none if there isn't one within this
-  // time, which may be 0s. None is judged as silence, so fail if the connection broke or the wait
-  // was canceled.
+  // time, which may be 0s. None may be judged as silence, so fail if the connection broke or the
+  // wait was canceled.
   receive(edit self, patience: Duration) -> Output? fails Self.Failure
 }
 
@@ -21,12 +21,16 @@ pub trait Component<Input, Output> {
 // It goes on when everything is covered, since a fault may only show on a later visit. After its
 // steps, it listens while a response may be owed and the last event wasn't a silence. A model may
 // always owe one, so it does that at most as many times again.
+//
+// Once the time limit has passed, it makes no more calls and returns the coverage so far, even if a
+// response is owed. A slow send can overrun the limit.
 pub fn Tester.run<State, Input, Output, C: Component<Input, Output>>(
   edit self,
   edit component: C,
   steps: Size,
   patience: Duration,
-) -> Summary<State, Input, Output> fails Violation<State, Input, Output> | C.Failure {
+  time_limit: Duration? = none,
+) -> Summary<State, Input, Output> fails Violation<State, Input, Output> | C.Failure uses Clock {
   spec limit = (old @tracker).history.size + 2 * steps
 
   claim if succeeds { result == @summary() }
@@ -41,20 +45,30 @@ pub fn Tester.run<State, Input, Output, C: Component<Input, Output>>(
     not @allows(violation.observed) and @is_reported_by(violation, violation.observed)
   }
 
+  @take_steps(edit component, steps, patience, Deadline.after(time_limit)) catch OutOfTime(_) {}
+  @summary()
+}
+
+fn Tester.take_steps<State, Input, Output, C: Component<Input, Output>>(
+  edit self,
+  edit component: C,
+  steps: Size,
+  patience: Duration,
+  deadline: Deadline,
+) fails Violation<State, Input, Output> | OutOfTime | C.Failure {
   for step in 0..steps {
     // Each step records one event.
     invariant @tracker.history.size == (old @tracker).history.size + step
 
     // The last step listens, so that the last input's first response is checked too.
     match if step == steps - 1 { Advice.listen } else { @guide.advise(@tracker) } {
-      :send(input) => @offer(edit component, input)
-      :listen => @listen(edit component, patience)
+      :send(input) => @offer(edit component, input, deadline)
+      :listen => @listen(edit component, patience, deadline)
       :stop => break
     }
   }
 
-  @collect(edit component, steps, patience)
-  @summary()
+  @collect(edit component, steps, patience, deadline)
 }
 
 // Listens while a response is awaited, at most this many times.
@@ -63,7 +77,8 @@ fn Tester.collect<State, Input, Output, C: Component<Input, Output>>(
   edit component: C,
   most: Size,
   patience: Duration,
-) fails Violation<State, Input, Output> | C.Failure {
+  deadline: Deadline,
+) fails Violation<State, Input, Output> | OutOfTime | C.Failure {
   spec size = (old @tracker).history.size
 
   claim @tracker.history.size <= size + most
@@ -80,7 +95,7 @@ fn Tester.collect<State, Input, Output, C: Component<Input, Output>>(
     invariant extra == 0 or (old @tracker).history.last() != :silence
 
     if not choices.awaits_response(@tracker) { break }
-    @listen(edit component, patience)
+    @listen(edit component, patience, deadline)
   }
 }
 
@@ -88,7 +103,8 @@ fn Tester.listen<State, Input, Output, C: Component<Input, Output>>(
   edit self,
   edit component: C,
   patience: Duration,
-) fails Violation<State, Input, Output> | C.Failure {
+  deadline: Deadline,
+) fails Violation<State, Input, Output> | OutOfTime | C.Failure {
   claim if succeeds { @tracker.history.last() is some(:output(_) | :silence) }
   claim @tracker.history.size == (old @tracker).history.size + Int(succeeds)
   claim (old @tracker).history.is_prefix_of(@tracker.history)
@@ -96,8 +112,11 @@ fn Tester.listen<State, Input, Output, C: Component<Input, Output>>(
     not @allows(violation.observed) and @is_reported_by(violation, violation.observed)
   }
 
-  if component.receive(patience) is some(output) {
+  wait = deadline.allow(patience)
+  if component.receive(wait) is some(output) {
     @record_output(output)
+  } else if wait < patience {
+    fail OutOfTime {}  // That isn't a silence, since a response could still have come.
   } else {
     @record_silence()
   }
@@ -109,7 +128,8 @@ fn Tester.offer<State, Input, Output, C: Component<Input, Output>>(
   edit self,
   edit component: C,
   number: Size,
-) fails Violation<State, Input, Output> | C.Failure {
+  deadline: Deadline,
+) fails Violation<State, Input, Output> | OutOfTime | C.Failure {
   proved require @is_free_to_send(number)
   claim if succeeds { @tracker.history.last() is some(:output(_) | :input(_)) }
   claim @tracker.history.size == (old @tracker).history.size + Int(succeeds)
@@ -118,10 +138,11 @@ fn Tester.offer<State, Input, Output, C: Component<Input, Output>>(
     not @allows(violation.observed) and @is_reported_by(violation, violation.observed)
   }
 
+  deadline.check()
   if component.receive(0s) is some(output) {
     @record_output(output)
   } else {
-    @send(edit component, number)
+    @send(edit component, number, deadline)
   }
 }
 
@@ -138,7 +159,8 @@ fn Tester.send<State, Input, Output, C: Component<Input, Output>>(
   edit self,
   edit component: C,
   number: Size,
-) fails C.Failure {
+  deadline: Deadline,
+) fails OutOfTime | C.Failure {
   proved require @is_free_to_send(number)
   claim if fails {
     identical(self, old self)
@@ -146,6 +168,7 @@ fn Tester.send<State, Input, Output, C: Component<Input, Output>>(
     @tracker.history == old @tracker.history + [:input(number)]
   }
 
+  deadline.check()
   component.send(@model.inputs.key_at(number))
   @record_permitted_input(number)
 }

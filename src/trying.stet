@@ -31,6 +31,7 @@ fn Tester.shorten<State, Input, Output, C: Restartable<Input, Output>>(
   first: Violation<State, Input, Output>,
   tries: Size,
   patience: Duration,
+  deadline: Deadline,
 ) -> FailureReport<State, Input, Output> {
   proved require not @allows(first.observed) and @is_reported_by(first, first.observed)
   claim @is_true(result) and result.first == first and result.tries <= tries
@@ -40,10 +41,12 @@ fn Tester.shorten<State, Input, Output, C: Restartable<Input, Output>>(
   while report.tries < tries and shortener.next_script() is some(script) {
     invariant @is_true(report) and report.first == first and report.tries <= tries
 
+    deadline.check() catch _ { break }
     report.tries += 1
     start = @tracker.history.size + 1  // The try's history begins after its restart.
-    outcome = @make_try(edit component, script, report.shortest.history.size, patience) catch _ {
-      break  // The component's own failure mustn't lose the violation.
+    longest = report.shortest.history.size
+    outcome = @make_try(edit component, script, longest, patience, deadline) catch _ {
+      break  // Neither the component's own failure nor the time limit may lose the violation.
     }
 
     played = @tracker.history[start..]
@@ -67,7 +70,8 @@ fn Tester.make_try<State, Input, Output, C: Restartable<Input, Output>>(
   script: [Label],
   longest: Size,
   patience: Duration,
-) -> Violation<State, Input, Output>? fails C.Failure | C.RestartFailure {
+  deadline: Deadline,
+) -> Violation<State, Input, Output>? fails OutOfTime | C.Failure | C.RestartFailure {
   claim (old @tracker).history.is_prefix_of(@tracker.history)
   claim if succeeds {
     @tracker.history.size <= (old @tracker).history.size + longest + 2
@@ -85,7 +89,13 @@ fn Tester.make_try<State, Input, Output, C: Restartable<Input, Output>>(
   var at = 0, early: Size = 0
   while at <= script.size and @tracker.history.size - start <= longest {
     cue = if at < script.size { script[at] } else { :silence }
-    is_done = @play(edit component, cue, edit early, patience) catch Violation(violation) {
+    is_done = @play(
+      edit component,
+      cue,
+      edit early,
+      patience,
+      deadline,
+    ) catch Violation(violation) {
       return violation
     }
 
@@ -104,7 +114,8 @@ fn Tester.play<State, Input, Output, C: Component<Input, Output>>(
   cue: Label,
   edit early: Size,
   patience: Duration,
-) -> Bool fails Violation<State, Input, Output> | C.Failure {
+  deadline: Deadline,
+) -> Bool fails Violation<State, Input, Output> | OutOfTime | C.Failure {
   claim (old @tracker).history.is_prefix_of(@tracker.history)
   claim @tracker.history.size <= (old @tracker).history.size + 1
   claim if fails Violation(violation) {
@@ -113,12 +124,12 @@ fn Tester.play<State, Input, Output, C: Component<Input, Output>>(
 
   match cue {
     :input(input) => if choices.free_inputs(@tracker, @guide.interrupts).has(input) {
-      @offer(edit component, input)
+      @offer(edit component, input, deadline)
       was_sent = @tracker.history.last() == cue
       if not was_sent { early += 1 }
       was_sent
     } else if choices.awaits_response(@tracker) {
-      @listen(edit component, patience)
+      @listen(edit component, patience, deadline)
       false
     } else {
       true
@@ -127,13 +138,13 @@ fn Tester.play<State, Input, Output, C: Component<Input, Output>>(
       if early > 0 {
         early -= 1
       } else if choices.may_speak(@tracker) {
-        @listen(edit component, patience)
+        @listen(edit component, patience, deadline)
       }
 
       true
     }
     :silence => {
-      @listen(edit component, patience)
+      @listen(edit component, patience, deadline)
       @tracker.history.last() == cue
     }
     :hidden | :restart => panic("a session has only inputs, outputs and silences")
