@@ -20,3 +20,8 @@ pub fn Deadline.allow(self, wait: Duration) -> Duration fails OutOfTime {
 }
 
 pub fn Deadline.check(self) fails OutOfTime { _ = @allow(0s) }
+
+// There isn't time for all of this wait.
+pub fn Deadline.is_within(self, wait: Duration) -> Bool {
+  @end is some(end) and end - Clock.monotonic() < wait
+}

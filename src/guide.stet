@@ -105,6 +105,13 @@ pub fn Guide.advise(edit self, tracker: Tracker) -> Advice {
   if may_speak or tracker.history.last() != :silence { :listen } else { :stop }
 }
 
+// An input to send in place of a listen, unless a response is sure to come. When there's no time to
+// hear a silence, a listen that gets no response shows nothing, and uses up the time.
+pub fn Guide.input_instead(edit self, tracker: Tracker) -> Size? {
+  if tracker.candidates.all((state, _) => tracker.machine.owes(state)) { return none }
+  @rng.choice(choices.free_inputs(tracker, @interrupts).keys())
+}
+
 // Takes note of an event that the tracker has just recorded, whether or not it was advised.
 pub fn Guide.follow(edit self, tracker: Tracker, label: Label) {
   if label is :restart {

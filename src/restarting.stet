@@ -75,7 +75,13 @@ fn Tester.run_sessions<State, Input, Output, C: Restartable<Input, Output>>(
     invariant @tracker.history.size == start + step
     invariant listens >= 0 and @ends_with_responses(listens)
 
-    advice = if step == steps - 1 { Advice.listen } else { @choose(goal, listens, has_lingered) }
+    is_hurried = deadline.is_within(patience)
+    advice = if step == steps - 1 {
+      Advice.listen
+    } else {
+      @choose(goal, listens, has_lingered, is_hurried)
+    }
+
     has_lingered = advice is :listen and not choices.awaits_response(@tracker)
     match advice {
       :send(input) => @offer(edit component, input, deadline)
@@ -93,7 +99,13 @@ fn Tester.run_sessions<State, Input, Output, C: Restartable<Input, Output>>(
 }
 
 // The guide's advice, unless the session is due to end. :stop calls for a restart.
-fn Tester.choose(edit self, goal: Size, listens: Size, has_lingered: Bool) -> Advice {
+fn Tester.choose(
+  edit self,
+  goal: Size,
+  listens: Size,
+  has_lingered: Bool,
+  is_hurried: Bool,
+) -> Advice {
   proved require @ends_with_responses(listens) and (listens > 0 or not has_lingered)
   claim identical(@tracker, old @tracker)
   claim if result is :send(input) { @is_free_to_send(input) }
@@ -102,7 +114,7 @@ fn Tester.choose(edit self, goal: Size, listens: Size, has_lingered: Bool) -> Ad
   }
 
   if not @pacer.is_due(@tracker, @guide, goal) {
-    advice = @guide.advise(@tracker)
+    advice = @advise(is_hurried)
     @guide.note_finished(@tracker)
     return advice
   }
@@ -112,7 +124,7 @@ fn Tester.choose(edit self, goal: Size, listens: Size, has_lingered: Bool) -> Ad
   has_heard_enough = @tracker.history.last() == :silence
     or (has_lingered and not choices.awaits_response(@tracker))
     or listens >= @model.states.size
-  if has_heard_enough { :stop } else { :listen }
+  if has_heard_enough { :stop } else { @listen_or_send(is_hurried) }
 }
 
 fn Tester.restart<State, Input, Output, C: Restartable<Input, Output>>(

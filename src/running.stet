@@ -61,7 +61,8 @@ fn Tester.take_steps<State, Input, Output, C: Component<Input, Output>>(
     invariant @tracker.history.size == (old @tracker).history.size + step
 
     // The last step listens, so that the last input's first response is checked too.
-    match if step == steps - 1 { Advice.listen } else { @guide.advise(@tracker) } {
+    is_hurried = deadline.is_within(patience)
+    match if step == steps - 1 { Advice.listen } else { @advise(is_hurried) } {
       :send(input) => @offer(edit component, input, deadline)
       :listen => @listen(edit component, patience, deadline)
       :stop => break
@@ -69,6 +70,16 @@ fn Tester.take_steps<State, Input, Output, C: Component<Input, Output>>(
   }
 
   @collect(edit component, steps, patience, deadline)
+}
+
+// The guide's advice. A run is hurried once it has less than the patience left.
+fn Tester.advise(edit self, is_hurried: Bool) -> Advice {
+  advice = @guide.advise(@tracker)
+  if advice is :listen { @listen_or_send(is_hurried) } else { advice }
+}
+
+fn Tester.listen_or_send(edit self, is_hurried: Bool) -> Advice {
+  if is_hurried and @guide.input_instead(@tracker) is some(input) { :send(input) } else { :listen }
 }
 
 // Listens while a response is awaited, at most this many times.

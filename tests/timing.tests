@@ -1,7 +1,7 @@
 // What either kind of run does with a time limit.
 
 import livespec { FailureReport, Summary, Tester, Violation }
-import ./server { Protocol, Server, getting, mail_model }
+import ./server { Protocol, Server, add_request, getting, mail_model }
 import ./timed { Timed }
 
 type Subject = Tester<Text, Text, Text>
@@ -187,4 +187,43 @@ test "a limit that's far off changes nothing" {
   var unlimited = mail_server()
   expect kind.run(edit twin, edit unlimited, 5000, 2s, time_limit: none) == summary
   expect limited.calls == unlimited.calls and (kind is :plain or summary.definite.size == 59)
+}
+
+// Each reply takes 10 ms, and a receive that finds nothing takes all the time that it's given.
+fn quick_server(model: Protocol) -> Timed {
+  Timed { ..Timed.new(Server.new(model)), reply_time: 10ms, waits_in_full: true }
+}
+
+test "a limit that's shorter than the patience isn't spent on listening to a quiet store" {
+  // The model may allow news at any time, or a second response, but this store gives neither.
+  var model = store()
+  if each(false, true) {
+    model.allow_silence("idle")
+    model.output("idle", "news", "idle")
+  }
+
+  if each(false, true) {
+    model.output("asked", "ok", "notifying")
+    model.input("notifying", "get", "asked")
+    model.output("notifying", "logged", "idle")
+  }
+
+  var tester = Tester.new(model, each(0..20)), timed = quick_server(store())
+  _ = each(Kind.all).run(edit tester, edit timed, 1000, 2s, time_limit: 1s)
+  expect timed.elapsed() == 1s and timed.was_kept_to(1s)
+  expect tester.history().count(event => event == :output("ok")) == 100
+}
+
+test "a hurried run gets to a distant state, and a later one listens where it didn't" {
+  var model = Protocol.new("0")
+  for at in 0..20 {
+    add_request(edit model, "{at}", "next", ["ok {(at + 1) % 20}"])
+    add_request(edit model, "{at}", "clear", ["ok 0"])
+  }
+
+  var tester = Tester.new(model, each(0..20)), timed = quick_server(model)
+  expect tester.run(edit timed, 5000, 1m, time_limit: 20s).definite.size == 80
+  expect not tester.history().has(:silence)
+  _ = tester.run(edit timed, 2000, 1m)
+  expect tester.history().count(event => event is :silence) == 20
 }
