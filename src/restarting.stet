@@ -89,7 +89,15 @@ fn Tester.run_sessions<State, Input, Output, C: Restartable<Input, Output>>(
         @listen(edit component, patience, deadline)
         listens += 1
       }
-      :stop => if is_start_dead { break } else { @restart(edit component, deadline) }
+      :stop => {
+        if is_start_dead { break }
+
+        // A hurried run hasn't listened for a stray output, but one may be waiting.
+        may_have_stray = is_hurried and not choices.may_speak(@tracker)
+        if not (may_have_stray and @hear_waiting(edit component, deadline)) {
+          @restart(edit component, deadline)
+        }
+      }
     }
 
     if @tracker.history.last() is some(:input(_) | :restart) { listens = 0 }
@@ -113,7 +121,16 @@ fn Tester.choose(
     @may_restart() and (goal > 0 or @tracker.history.last() == :silence)
   }
 
-  if not @pacer.is_due(@tracker, @guide, goal) {
+  is_due = @pacer.is_due(@tracker, @guide, goal)
+
+  // Listening for a stray output would use up a hurried run's time.
+  if is_hurried
+      and @tracker.history.last() is some(:output(_))
+      and not choices.may_speak(@tracker) {
+    if is_due or choices.is_dead_end(@tracker) { return :stop }
+  }
+
+  if not is_due {
     advice = @advise(is_hurried)
     @guide.note_finished(@tracker)
     return advice

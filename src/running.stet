@@ -149,12 +149,19 @@ fn Tester.offer<State, Input, Output, C: Component<Input, Output>>(
     not @allows(violation.observed) and @is_reported_by(violation, violation.observed)
   }
 
+  if not @hear_waiting(edit component, deadline) { @send(edit component, number, deadline) }
+}
+
+// Records an output if one is already waiting, and says whether it did.
+fn Tester.hear_waiting<State, Input, Output, C: Component<Input, Output>>(
+  edit self,
+  edit component: C,
+  deadline: Deadline,
+) -> Bool fails Violation<State, Input, Output> | OutOfTime | C.Failure {
   deadline.check()
-  if component.receive(0s) is some(output) {
-    @record_output(output)
-  } else {
-    @send(edit component, number, deadline)
-  }
+  output = component.receive(0s) else return false
+  @record_output(output)
+  true
 }
 
 // The input is permitted, and `interrupts: false` doesn't say to wait.

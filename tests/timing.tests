@@ -227,3 +227,33 @@ test "a hurried run gets to a distant state, and a later one listens where it di
   _ = tester.run(edit timed, 2000, 1m)
   expect tester.history().count(event => event is :silence) == 20
 }
+
+test "a limit that's shorter than the patience still lets a mail server be restarted" {
+  model = mail_model(may_close: true)
+  var tester = Tester.new(model, each(0..20)), timed = quick_server(model)
+  summary = tester.run_with_restarts(edit timed, 1_000_000, 1m, tries: 0, time_limit: 30s)
+  expect summary.definite.size == 59 and timed.elapsed() == 30s and timed.was_kept_to(30s)
+}
+
+test "a hurried run restarts a session that has stalled" {
+  var model = Protocol.new("new")
+  for input in ["a", "b", "c"] { add_request(edit model, "new", input, ["ok on"]) }
+  add_request(edit model, "on", "ping", ["pong", "busy"])
+  var tester = Tester.new(model, each(0..20)), timed = quick_server(model)
+  summary = tester.run_with_restarts(edit timed, 1000, 1m, tries: 0, time_limit: 30s)
+  expect summary.untested.map(move => move.action) == [:output("busy")]
+}
+
+test "a hurried run doesn't drop a stray output that's waiting when it restarts" {
+  var model = Protocol.new("new")
+  add_request(edit model, "new", "quit", ["bye closed"])
+  var tester = Tester.new(model, each(0..20))
+  model.output("closed", "stray", "gone")
+  var timed = quick_server(model)
+  expect Kind.restarting.run(edit tester, edit timed, 100, 2s, time_limit: 1s) fails Violation {
+    observed: :output("stray"),
+    ..,
+  }
+
+  expect timed.server.restarts() == 0
+}
