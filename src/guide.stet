@@ -108,6 +108,11 @@ pub fn Guide.advise(edit self, tracker: Tracker) -> Advice {
 // An input to send in place of a listen, unless a response is sure to come. When there's no time to
 // hear a silence, a listen that gets no response shows nothing, and uses up the time.
 pub fn Guide.input_instead(edit self, tracker: Tracker) -> Size? {
+  claim if result is some(input) {
+    choices.is_permitted(tracker, input)
+      and (@interrupts or not choices.is_in_debt(tracker) or tracker.history.last() == :silence)
+  }
+
   if tracker.candidates.all((state, _) => tracker.machine.owes(state)) { return none }
   @rng.choice(choices.free_inputs(tracker, @interrupts).keys())
 }

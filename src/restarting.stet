@@ -28,7 +28,11 @@ pub fn Tester.run_with_restarts<State, Input, Output, C: Restartable<Input, Outp
     fails FailureReport<State, Input, Output> | C.Failure | C.RestartFailure uses Clock {
   spec start = (old @tracker).history.size
 
-  claim if succeeds { result == @summary() and @has_taken(steps, start) }
+  claim if succeeds {
+    result == @summary() and @tracker.history.size <= start + 2 * steps
+  }
+
+  claim if succeeds { @has_taken(steps, start) or time_limit is not none }
   claim if fails FailureReport(report) { @is_true(report) and report.tries <= tries }
 
   deadline = Deadline.after(time_limit)
@@ -60,7 +64,9 @@ fn Tester.run_sessions<State, Input, Output, C: Restartable<Input, Output>>(
 ) fails Violation<State, Input, Output> | OutOfTime | C.Failure | C.RestartFailure {
   spec start = (old @tracker).history.size
 
+  claim @tracker.history.size <= start + 2 * steps
   claim if succeeds { @has_taken(steps, start) }
+  claim if fails OutOfTime(_) { deadline.end is not none }
   claim if fails Violation(violation) {
     not @allows(violation.observed) and @is_reported_by(violation, violation.observed)
   }
@@ -125,6 +131,8 @@ fn Tester.choose(
 
   // Listening for a stray output would use up a hurried run's time.
   if is_hurried
+      and goal > 0
+      and not choices.awaits_response(@tracker)
       and @tracker.history.last() is some(:output(_))
       and not choices.may_speak(@tracker) {
     if is_due or choices.is_dead_end(@tracker) { return :stop }
@@ -155,6 +163,8 @@ fn Tester.restart<State, Input, Output, C: Restartable<Input, Output>>(
   } else {
     @tracker.history == old @tracker.history + [:restart]
   }
+
+  claim if fails OutOfTime(_) { deadline.end is not none }
 
   deadline.check()
   component.restart()

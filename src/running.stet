@@ -35,10 +35,11 @@ pub fn Tester.run<State, Input, Output, C: Component<Input, Output>>(
 
   claim if succeeds { result == @summary() }
 
-  // It only passes with a response still to come if it has listened for as long as it may.
+  // It only passes with a response still to come if it has listened for as long as it may, or
+  // has run out of time.
   claim @tracker.history.size <= limit
   claim if succeeds and @may_be_owed_response() and @tracker.history.last() != :silence {
-    @tracker.history.size == limit
+    @tracker.history.size == limit or time_limit is not none
   }
 
   claim if fails Violation(violation) {
@@ -56,6 +57,18 @@ fn Tester.take_steps<State, Input, Output, C: Component<Input, Output>>(
   patience: Duration,
   deadline: Deadline,
 ) fails Violation<State, Input, Output> | OutOfTime | C.Failure {
+  spec limit = (old @tracker).history.size + 2 * steps
+
+  claim @tracker.history.size <= limit
+  claim if succeeds and @may_be_owed_response() and @tracker.history.last() != :silence {
+    @tracker.history.size == limit
+  }
+
+  claim if fails OutOfTime(_) { deadline.end is not none }
+  claim if fails Violation(violation) {
+    not @allows(violation.observed) and @is_reported_by(violation, violation.observed)
+  }
+
   for step in 0..steps {
     // Each step records one event.
     invariant @tracker.history.size == (old @tracker).history.size + step
@@ -74,11 +87,18 @@ fn Tester.take_steps<State, Input, Output, C: Component<Input, Output>>(
 
 // The guide's advice. A run is hurried once it has less than the patience left.
 fn Tester.advise(edit self, is_hurried: Bool) -> Advice {
+  claim identical(@tracker, old @tracker)
+  claim if result is :send(input) { @is_free_to_send(input) }
+  claim if result is :stop { @tracker.history.last() == :silence }
+
   advice = @guide.advise(@tracker)
   if advice is :listen { @listen_or_send(is_hurried) } else { advice }
 }
 
 fn Tester.listen_or_send(edit self, is_hurried: Bool) -> Advice {
+  claim identical(@tracker, old @tracker)
+  claim result is :listen or (result is :send(input) and @is_free_to_send(input))
+
   if is_hurried and @guide.input_instead(@tracker) is some(input) { :send(input) } else { :listen }
 }
 
@@ -97,6 +117,7 @@ fn Tester.collect<State, Input, Output, C: Component<Input, Output>>(
     @tracker.history.size == size + most and (old @tracker).history.last() != :silence
   }
 
+  claim if fails OutOfTime(_) { deadline.end is not none }
   claim if fails Violation(violation) {
     not @allows(violation.observed) and @is_reported_by(violation, violation.observed)
   }
@@ -119,6 +140,7 @@ fn Tester.listen<State, Input, Output, C: Component<Input, Output>>(
   claim if succeeds { @tracker.history.last() is some(:output(_) | :silence) }
   claim @tracker.history.size == (old @tracker).history.size + Int(succeeds)
   claim (old @tracker).history.is_prefix_of(@tracker.history)
+  claim if fails OutOfTime(_) { deadline.end is not none }
   claim if fails Violation(violation) {
     not @allows(violation.observed) and @is_reported_by(violation, violation.observed)
   }
@@ -145,6 +167,7 @@ fn Tester.offer<State, Input, Output, C: Component<Input, Output>>(
   claim if succeeds { @tracker.history.last() is some(:output(_) | :input(_)) }
   claim @tracker.history.size == (old @tracker).history.size + Int(succeeds)
   claim (old @tracker).history.is_prefix_of(@tracker.history)
+  claim if fails OutOfTime(_) { deadline.end is not none }
   claim if fails Violation(violation) {
     not @allows(violation.observed) and @is_reported_by(violation, violation.observed)
   }
@@ -158,6 +181,19 @@ fn Tester.hear_waiting<State, Input, Output, C: Component<Input, Output>>(
   edit component: C,
   deadline: Deadline,
 ) -> Bool fails Violation<State, Input, Output> | OutOfTime | C.Failure {
+  claim if succeeds and result {
+    @tracker.history.last() is some(:output(_))
+      and @tracker.history.size == (old @tracker).history.size + 1
+      and (old @tracker).history.is_prefix_of(@tracker.history)
+  } else {
+    identical(self, old self)
+  }
+
+  claim if fails OutOfTime(_) { deadline.end is not none }
+  claim if fails Violation(violation) {
+    not @allows(violation.observed) and @is_reported_by(violation, violation.observed)
+  }
+
   deadline.check()
   output = component.receive(0s) else return false
   @record_output(output)
@@ -185,6 +221,8 @@ fn Tester.send<State, Input, Output, C: Component<Input, Output>>(
   } else {
     @tracker.history == old @tracker.history + [:input(number)]
   }
+
+  claim if fails OutOfTime(_) { deadline.end is not none }
 
   deadline.check()
   component.send(@model.inputs.key_at(number))
