@@ -8,6 +8,7 @@
 // spend most tries on small omissions that need much luck, so they're picked at random instead.
 
 import random
+import ./deadline { Deadline }
 import ./machine { Label }
 
 // An event, with the output that came straight after it if it's an input.
@@ -47,9 +48,11 @@ pub fn Shortener.new(history: [Label]) -> Shortener {
   Shortener { shortest, passes: round(shortest.size), omissions: [:all(:silence), :nothing] }
 }
 
-// The events for the next try, or none if there's nothing left to try.
-pub fn Shortener.next_script(edit self) -> List<Label>? {
+// The events for the next try, or none if there's nothing left to try, or no time.
+pub fn Shortener.next_script(edit self, deadline: Deadline) -> List<Label>? {
   loop {
+    // Whole passes may have nothing new, and on a long history it takes seconds to find that out.
+    deadline.check() catch _ { return none }
     if @omissions.pop() is some(omission) {
       if @without(omission) is some(script) { return script }
     } else if @has_varied and not @shortest.is_empty() {

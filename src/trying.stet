@@ -38,7 +38,7 @@ fn Tester.shorten<State, Input, Output, C: Restartable<Input, Output>>(
 
   var report = FailureReport { first, shortest: first, tries: 0, repeats: 0 }
   var shortener = Shortener.new(@tracker.history.last_items(first.history.size))
-  while report.tries < tries and shortener.next_script() is some(script) {
+  while report.tries < tries and shortener.next_script(deadline) is some(script) {
     invariant @is_true(report) and report.first == first and report.tries <= tries
 
     deadline.check() catch _ { break }
