@@ -10,7 +10,7 @@ The spec leaves these open.
 - **Does a restarting run avoid an input that ends the session, such as a quit?** No. It chooses inputs as a run does, so a fault that needs a long session is unlikely to show while the model offers a way out at every turn.
 - **What does a try do with an input that a run would withhold?** It listens while a response is awaited, and then leaves the input out if it's still not permitted. It never adds an input or changes their order, even where sending one again would get it back on track.
 - **What goes with a stretch of inputs that's left out?** The ticket doesn't say, so several ways are tried: without the outputs and silences among and after those inputs, with just the silences, and with both. The first two are also tried without listening for any of the history's outputs.
-- **What does a run do with less than the patience left?** It can't hear a silence any more, and one listen to a quiet component would use up all its time. So where the model allows silence, it sends an input instead if it's free to. It also restarts without waiting for a stray output, if the last event was an output and no other is allowed. An optional or stray output that isn't already waiting may then be missed. A last step and a try listen as usual.
+- **What does a run do with less than the patience left?** It can't hear a silence any more, and one listen to a quiet component would use up all its time. So where the model allows silence, it sends an input instead if it's free to. It also restarts without waiting for a stray output, if the last event was an output and no other is allowed. An optional or stray output that isn't already waiting may then be missed. A last step and a try listen as usual, and so does a run that has nothing else that it may do, as after a quit that gets no reply.
 - **What if a wait that the limit cut short comes back empty before the limit?** The component has said that nothing comes in the time that was left, so the run ends, or the tries do.
 
 ## Rules that must always hold

@@ -1,7 +1,7 @@
 # livespec
 A Stet package that tests a running component against a model that permits several responses. You describe the inputs, outputs and hidden moves, and relay what the component does. The tester keeps every model state that's still possible, and picks inputs that lead to untested transitions. You get a failure with the responses that were allowed, or a summary of definite and merely possible coverage.
 
-Add it to your program with `stet add DIR you/livespec`, where DIR is this folder.
+Add it to your program with `stet add DIR you/livespec`, where DIR is this folder. To call either kind of run, even with no time limit, put the line `may use Clock`, indented, below its entry in your package.stet.
 
 ```stet
 import you/livespec { Component, Model, Tester }
@@ -24,7 +24,7 @@ fn main() {
   model.output("hot", "boiled", "off")
 
   var tester = Tester.new(model), kettle = Kettle {}
-  summary = tester.run(edit kettle, steps: 100, patience: 2s)
+  summary = tester.run(edit kettle, steps: 100, patience: 2s, time_limit: 4m)
   Console.print("{summary}")
 }
 ```
@@ -63,8 +63,8 @@ model.input("closed", "log in", "active")
 | Call | What it does |
 |-|-|
 | `Tester.new(model, seed: 0, interrupts: true)` | Starts a test. The same seed and events give the same choices. |
-| `run(edit component, steps, patience)` | Drives a `Component`, and returns the summary. It stops early only if nothing more can happen. After its steps it goes on listening, at most `steps` more times, while a possible state owes a response and the last event wasn't a silence. |
-| `run_with_restarts(edit component, steps, patience, tries)` | The same for a `Restartable` component, which it restarts when that helps. After a violation, it looks for a shorter one. See below. |
+| `run(edit component, steps, patience, time_limit: none)` | Drives a `Component`, and returns the summary. It stops early only if nothing more can happen, or time is up. After its steps it goes on listening, at most `steps` more times, while a possible state owes a response and the last event wasn't a silence. |
+| `run_with_restarts(edit component, steps, patience, tries, time_limit: none)` | The same for a `Restartable` component, which it restarts when that helps. After a violation, it looks for a shorter one. See below. |
 | `next_step()` | For a loop of your own: suggests `:send(input)`, `:listen` or `:stop`. |
 | `record_input(input)` | Fails with `ForbiddenInput` unless every possible state takes the input. |
 | `record_output(output)`, `record_silence()` | Fail with a `Violation` unless some possible state allows it. |
@@ -72,7 +72,7 @@ model.input("closed", "log in", "active")
 | `summary()` | Sorts the transitions into `definite`, `possible` and `untested`, and lists those that were `held_back`. |
 | `possible_states()`, `permitted_inputs()`, `allowed_responses()`, `history()` | Say where the test stands. |
 
-**A run that passes may have tested little, so check the summary.** `run` never restarts the component. Either kind of run passes if a response is still owed when its extra listens are used up.
+**A run that passes may have tested little, so check the summary.** `run` never restarts the component. Either kind of run passes if a response is still owed when its extra listens or its time are used up.
 
 **The summary says which inputs were held back.** An input is *withheld* while a possible state doesn't take it, or while `interrupts: false` says to wait, even if that's for ever. The *moments* of a test are its start, and just after each recorded event or restart. An untested transition on an input is *held back* if its first state was possible at some moments, and its input was withheld at every one of them. It's held back *by* the possible states that didn't take the input at the first of those, or, if all took it, by those that owed a response. Each item of `held_back` has the `transition` and the states that it's held back `by`, all in the model's order. Those transitions are in `untested` too, and print like this.
 ```text
@@ -92,7 +92,7 @@ Kettle is Restartable<Text, Text> {
 ```
 Then `tester.run_with_restarts(edit kettle, steps: 100, patience: 2s, tries: 1000)` follows the rules of `run`, and goes on from where the tester stands. A restart is one step, and is only recorded if it succeeds.
 
-- **It restarts when nothing more can happen.** It only ends early if a fresh start permits no input and allows no output either.
+- **It restarts when nothing more can happen.** Unless time is up, it only ends early if a fresh start permits no input and allows no output either.
 - **It restarts when a session has stopped covering transitions,** while some that the start leads to aren't definitely covered. Most of those sessions are short, but some get ever longer, so a fault that needs a long session still shows. With one reply that never comes, a fault at the 300th request shows within 20,000 steps. It doesn't avoid inputs that end a session, so leave a quit out of the model to look for such a fault.
 - **It listens first.** No such restart comes straight after an input. None comes while a possible state owes a response and the last event wasn't a silence, unless the run has listened, since the last input or restart, as many times as the model has states.
 
@@ -102,7 +102,20 @@ The run then fails with a `FailureReport`. It holds the `first` violation, the `
 ```text
 unexpected silence; allowed: output empty, output boiled; possible states: heating, hot; history: input press; events at first: 1; tries: 2; repeats: 1
 ```
-**A shorter failure may still exist,** even if tries were left unused. With a component that always answers alike, they're only left when leaving out any one silence, or any stretch of consecutive inputs, gives no shorter repeat. For a failure with n inputs, finding that out takes about 1.5 × n² tries. If the component's answers are seen to vary, all the tries are used, unless the shortest has no events. The tester keeps 16 bytes for each event, in tries too.
+**A shorter failure may still exist,** even if tries were left unused. Given the time, and a component that always answers alike, they're only left when leaving out any one silence, or any stretch of consecutive inputs, gives no shorter repeat. For a failure with n inputs, finding that out takes about 1.5 × n² tries. If the component's answers are seen to vary, all the tries are used, unless the shortest has no events or time is up. The tester keeps 16 bytes for each event, in tries too.
+
+## A time limit
+Either kind of run takes a `time_limit`, which is counted from the call and includes the time spent in your component.
+```stet
+summary = tester.run_with_restarts(edit kettle, steps: 5000, patience: 2s, tries: 1000, time_limit: 4m)
+```
+- **Once time is up, your component isn't called again,** even for the last listens, and it's never asked to wait past the limit. A wait that's cut short and hears nothing isn't a silence. It ends the run.
+- **A slow send or restart can overrun the limit,** since one that's under way finishes, and is recorded. The tester also finishes its own step, and makes the summary or the report. So leave a margin.
+- **Running out of time isn't a failure.** You get the summary so far, even if a response is still owed, and can go on with another run.
+- **The tries share the limit.** None begins once time is up, one that's under way ends there, and you get the report as it stands.
+- **With less than the patience left, a missing response can't be caught.** The run still tests a component that answers quickly. Where the model allows silence, it sends an input if it may, in place of listening. Where no output is allowed after the last one, it restarts without waiting for a stray one.
+
+A limit that's far off changes nothing, apart from about 0.1 µs a step to read the clock.
 
 ## What's proved
 An *explanation* is a path through the model that accounts for everything that was recorded, and a state is *possible* if one ends there.
@@ -125,12 +138,15 @@ An *explanation* is a path through the model that accounts for everything that w
 - It advises `:stop` only just after a silence, when no input is permitted and no output is allowed.
 - The step that sends, in either kind of run and in a try, is never given an input that has to be withheld.
 - A `Violation` that `run` raises is a true one, and otherwise its result is `summary()`.
-- `run` records at most twice `steps` events. If it passes with fewer, no possible state owes a response, or the last event was a silence.
+- `run` records at most twice `steps` events. If it has no time limit and passes with fewer, no possible state owes a response, or the last event was a silence.
 
 **Restarting runs**
-- One that passes returns `summary()`. It has recorded at least `steps` events and restarts, unless a fresh start permits no input and allows no output, and at most twice as many. With fewer than that, no possible state owes a response, or the last event was a silence.
+- One that passes returns `summary()`. It has recorded at most twice `steps` events and restarts. If it has no time limit, it has recorded at least `steps`, unless a fresh start permits no input and allows no output, and with fewer than twice as many, no possible state owes a response, or the last event was a silence.
 - Outside the tries, the step that restarts is only reached just after an output or a silence. If a possible state owes a response, that was a silence, or there have been as many outputs and silences in a row as the model has states.
 - A report's `first` and `shortest` were each rejected by the model at some moment of the test, and hold exactly what a `Violation` would have held then. They have the same observed response. The shortest is the first, unless there was a repeat and it has fewer events. There are no more repeats than tries, and no more tries than the limit.
+
+**The time limit**
+- The check of the time refuses exactly when the clock has reached the limit, and otherwise allows a wait in full or for just the time that's left, whichever is less. With no limit it refuses and shortens nothing. That each call to your component comes straight after that check is only tested.
 
 **Ending.** `Tester.new` and the four `record_` methods come to an end, even if hidden moves form loops.
 
@@ -143,8 +159,9 @@ An *explanation* is a path through the model that accounts for everything that w
 
 ### What's only tested
 - **`run`'s dealings with the component:** that it takes all its steps, waits for all of the patience, reads a waiting output first, records just what passed, ends at the first failure or violation, listens last, and after its steps only listens, and only for what may be owed. It's run against components that are correct, faulty, slow or cut off, all in the same process.
-- **Restarts:** that they come when they help and not once everything is covered, that long sessions still come, and that the listens before one have the full patience.
+- **Restarts:** that they come when they help and not once everything is covered, that long sessions still come, and that the listens before one have the full patience if there's time.
 - **Tries:** that a violation is reported whatever happens in them, what they play and when they end, that their counts are exact, that the shortest is the best of the repeats, and when some are left unused.
+- **The time limit:** that no call comes once time is up or waits past it, that a wait that's cut short isn't a silence, that a run or its tries don't give up while there's time, that a limit shorter than the patience still tests a quick component, and that one that's far off changes nothing.
 - **Steering:** that it reaches distant transitions, gets round those that never happen, follows a hidden move with something that shows it, listens in each quiet state and follows its seed. It's a heuristic, and doesn't promise to cover all that could be covered. It's slow where many moves that never happen can't be told from those that do, since it has to try them in combination. That `next_step` ends isn't proved.
 - **Speed:** that following hidden moves takes only a few passes over them, on lines, grids and loops of 2,000 states, that holding thousands of transitions back doesn't slow a test much, and that restarts don't either.
 - `Model.explore`, the printed reports and their escapes, the order of the lists other than `transitions()`, `history()` and `possible_states()`, that `held_back` repeats nothing, and that some response is always allowed.

@@ -12,11 +12,11 @@ pub trait Restartable<Input, Output>: Component<Input, Output> {
 
 // Tests a component as `run` does, but restarts it when nothing more can happen, and now and then
 // to get at transitions that aren't definitely covered. A restart is one step. It only ends early
-// if nothing can happen after a restart either.
+// if nothing can happen after a restart either, or time is up.
 //
 // After a violation it makes at most this many tries, which each restart the component and play
-// some of the failing history again, and then it fails with a report. The tries share the
-// time limit, which a slow send or restart can overrun.
+// some of the failing history again, and then it fails with a report. The tries share the time
+// limit, which a slow send or restart can overrun.
 pub fn Tester.run_with_restarts<State, Input, Output, C: Restartable<Input, Output>>(
   edit self,
   edit component: C,
