@@ -122,7 +122,7 @@ An *explanation* is a path through the model that accounts for everything that w
 
 **The model and the history**
 - `input`, `output` and `hidden` add just their transition to `transitions()`, unless it's there already, and `allow_silence` excuses just its state. None of them moves the start, and a Tester never changes its model.
-- A call that's accepted adds just its event to `history()`, and a restart empties it. A call that's refused changes nothing.
+- A `record_` call that's accepted adds just its event to `history()`, and a restart empties it. One that's refused changes nothing.
 
 **Verdicts**
 - An output is rejected exactly when no possible state permits it.
@@ -136,24 +136,26 @@ An *explanation* is a path through the model that accounts for everything that w
 - So each possible state has a transition for a permitted input, or has no choice but to move on unseen.
 - With `interrupts: false`, it advises no input while a possible state owes a response, unless the last event was a silence.
 - It advises `:stop` only just after a silence, when no input is permitted and no output is allowed.
-- The step that sends, in either kind of run and in a try, is never given an input that has to be withheld.
-- A `Violation` that `run` raises is a true one, and otherwise its result is `summary()`.
-- `run` records at most twice `steps` events. If it has no time limit and passes with fewer, no possible state owes a response, or the last event was a silence.
 
-**Restarting runs**
-- One that passes returns `summary()`. It has recorded at most twice `steps` events and restarts. If it has no time limit, it has recorded at least `steps`, unless a fresh start permits no input and allows no output, and with fewer than twice as many, no possible state owes a response, or the last event was a silence.
-- Outside the tries, the step that restarts is only reached just after an output or a silence. If a possible state owes a response, that was a silence, or there have been as many outputs and silences in a row as the model has states.
-- A report's `first` and `shortest` were each rejected by the model at some moment of the test, and hold exactly what a `Violation` would have held then. They have the same observed response. The shortest is the first, unless there was a repeat and it has fewer events. There are no more repeats than tries, and no more tries than the limit.
+**Runs.** These are about what a run records. That it matches what your component was sent and what it said is only tested.
+- No run or try chooses to send an input that has to be withheld.
+- When `run` reports a `Violation`, the model rejects that response after that history.
+- A run that passes returns `summary()`, and has recorded at most twice `steps` events and restarts.
+- If it has no time limit and passes with fewer than that, no possible state owes a response, or the last event was a silence.
+- A restarting run with no time limit only passes after at least `steps` events and restarts, unless a fresh start permits no input and allows no output.
+- Outside the tries, a run only chooses to restart just after an output or a silence. If a possible state owes a response, the last event was a silence, or there have been as many outputs and silences in a row as the model has states.
+- A report's `first` and `shortest` were each rejected by the model at some moment of the test, and hold exactly what a `Violation` would have held then. They have the same observed response. The shortest is the first, unless there was a repeat and it has fewer events. There are no more repeats than tries, and no more tries than you allowed.
 
-**The time limit**
-- The check of the time refuses exactly when the clock has reached the limit, and otherwise allows a wait in full or for just the time that's left, whichever is less. With no limit it refuses and shortens nothing. That each call to your component comes straight after that check is only tested.
+**The time limit.** That a run keeps to your limit is only tested. What's proved is the check that it uses.
+- The check says that time is up exactly when the clock has reached the limit. Until then, it cuts a wait to the time that's left, if that's less.
+- With no limit, it never says that time is up, and never cuts a wait.
 
-**Ending.** `Tester.new` and the four `record_` methods come to an end, even if hidden moves form loops.
+**Ending.** `Tester.new` and the four `record_` methods come to an end, even if hidden moves form loops. That `next_step` and the runs end isn't proved.
 
 ### Where the proofs stop
 - They're about calls that return or fail, and most don't rule out a panic. Some indexes, and the steering's own bookkeeping, are checked at run time.
 - The tracking works on numbers that stand for your values, and is proved for any model. `Model` and `Tester` are proved for Ints and for the demo's types. Your own release proves some of their inner conditions again for your types, which can add most of a minute the first time.
-- They go by what was recorded. No claim speaks of the calls that a run makes to your component.
+- With a time limit, even one that's far off, nothing is proved about how far a run gets. Passing at once would meet those claims.
 - An input that a state only takes by a hidden move is assumed to wait for it, and a component that has to move on is assumed not to go round a loop of hidden moves for ever.
 - Advice is only proved to be safe. Always advising `:listen` would meet those claims.
 
@@ -162,7 +164,7 @@ An *explanation* is a path through the model that accounts for everything that w
 - **Restarts:** that they come when they help and not once everything is covered, that long sessions still come, and that the listens before one have the full patience if there's time.
 - **Tries:** that a violation is reported whatever happens in them, what they play and when they end, that their counts are exact, that the shortest is the best of the repeats, and when some are left unused.
 - **The time limit:** that no call comes once time is up or waits past it, that a wait that's cut short isn't a silence, that a run or its tries don't give up while there's time, that a limit shorter than the patience still tests a quick component, and that one that's far off changes nothing.
-- **Steering:** that it reaches distant transitions, gets round those that never happen, follows a hidden move with something that shows it, listens in each quiet state and follows its seed. It's a heuristic, and doesn't promise to cover all that could be covered. It's slow where many moves that never happen can't be told from those that do, since it has to try them in combination. That `next_step` ends isn't proved.
+- **Steering:** that it reaches distant transitions, gets round those that never happen, follows a hidden move with something that shows it, listens in each quiet state and follows its seed. It's a heuristic, and doesn't promise to cover all that could be covered. It's slow where many moves that never happen can't be told from those that do, since it has to try them in combination.
 - **Speed:** that following hidden moves takes only a few passes over them, on lines, grids and loops of 2,000 states, that holding thousands of transitions back doesn't slow a test much, and that restarts don't either.
 - `Model.explore`, the printed reports and their escapes, the order of the lists other than `transitions()`, `history()` and `possible_states()`, that `held_back` repeats nothing, and that some response is always allowed.
 
