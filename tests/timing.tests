@@ -1,26 +1,9 @@
 // What either kind of run does with a time limit.
 
-import livespec { FailureReport, Summary, Tester, Violation }
+import livespec { FailureReport, Tester, Violation }
+import ./kind { Kind }
 import ./server { Protocol, Server, add_request, getting, mail_model }
 import ./timed { Timed }
-
-type Subject = Tester<Text, Text, Text>
-type Kind = plain | restarting
-
-// A restarting run makes no tries, and fails with just its violation.
-fn Kind.run(
-  self,
-  edit tester: Subject,
-  edit timed: Timed,
-  steps: Size,
-  patience: Duration,
-  time_limit: Duration?,
-) -> Summary<Text, Text, Text> {
-  if self is :plain { return tester.run(edit timed, steps, patience, time_limit) }
-  tester.run_with_restarts(edit timed, steps, patience, 0, time_limit) catch FailureReport(report) {
-    fail report.first
-  }
-}
 
 fn ticker() -> Protocol {
   var model = Protocol.new("on")
