@@ -1,4 +1,4 @@
-import livespec { Component }
+import livespec { Component, Restartable }
 import random
 import ./plain { Move, PlainModel }
 
@@ -38,4 +38,8 @@ pub Actor is Component<Int, Int> {
       if move.action is :output(output) { return output }
     }
   }
+}
+
+pub Actor is Restartable<Int, Int> {
+  fn restart(edit self) { @state = 0 }
 }

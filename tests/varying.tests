@@ -2,7 +2,9 @@
 
 import livespec { Component, Restartable, Tester, Violation }
 import random
+import ./actor { Actor }
 import ./kind { Kind }
+import ./plain { Move, PlainModel }
 import ./server { Protocol, add_request }
 
 // In each state, "next" leads to the next one and "clear" to the first, with any of these replies.
@@ -84,6 +86,60 @@ test "a distant fault shows, though each reply on the way has a line that's mode
   var dial = Dial { size: 30, replies: ["ok"], rng: random.new(0), preface: ["more"] }
   expect each(Kind.all).run(edit tester, edit dial, 100_000, 2s) fails Violation {
     observed: :output("error"),
+    ..,
+  }
+}
+
+const depth = 30
+
+// States come in twins, 2n and 2n + 1, which are equally far from the end. In each, input 0 asks to
+// go on and input 1 starts over. Each reply to input 0 is a random graph of lines, which may loop,
+// and it may end in either twin. The last twins give output 3, and lead nowhere.
+fn random_corridor(edit rng: random.Rng) -> List<Move> {
+  var moves = List<Move>(), asked = 2 * depth + 2
+  for state in 0..2 * depth {
+    moves.push(Move { from: state, action: :input(0), to: asked })
+    moves.push(Move { from: state, action: :input(1), to: 0 })
+    lines = rng.between(1, 3)
+    for line in asked..asked + lines {
+      for output in 0..3 {
+        to = if output == 0 and line + 1 < asked + lines {
+          line + 1
+        } else if output == 2 and rng.chance(0.5) {
+          asked + rng.below(lines)
+        } else {
+          2 * (state / 2 + 1) + rng.below(2)
+        }
+
+        moves.push(Move { from: line, action: :output(output), to })
+      }
+    }
+
+    asked += lines
+  }
+
+  for last in [2 * depth, 2 * depth + 1] {
+    moves.push(Move { from: last, action: :output(3), to: last })
+  }
+
+  moves
+}
+
+// The seeds are fixed, since steering is a heuristic, and a long enough search would find bad luck.
+test "however the replies on the way vary, a fault at the far end shows" {
+  seed = each(0..20)
+  var rng = random.new(seed)
+  moves = random_corridor(edit rng)
+  size = 1 + (moves.map(move => move.from).max() else 0)
+  var tester = Tester.new(PlainModel { size, moves, excused: [] }.built(), seed)
+
+  // The component never gives output 3, and may have no use for some other lines.
+  unused = [3, each(1..=3)]
+  real = moves.filter(move => not (move.action is :output(output) and unused.has(output)))
+  var actor = Actor { model: PlainModel { size, moves: real, excused: [] }, rng }
+  expect each(Kind.all).run(edit tester, edit actor, 20_000, 2s) fails Violation {
+    observed: :silence,
+    allowed: [:output(3)],
     ..,
   }
 }
