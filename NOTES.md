@@ -29,6 +29,7 @@ The spec leaves these open.
 13. A run never asks my component to wait past the time limit, and never calls it once time is up.
 14. With no limit, or one that's far off, a run makes the same calls and gives the same result as if there were no such thing, about as fast.
 15. Running out of time is never a failure, and never loses one. A wait that's shorter than the patience is never taken for a silence.
+16. Replies that lead to the same state never keep the tester from what lies beyond, whichever my component picks.
 
 ## Other rules
 - A transition that's added twice counts once.
@@ -36,6 +37,7 @@ The spec leaves these open.
 - An input that a state only takes by a hidden move is assumed to wait until the component gets to a transition for it.
 - An explanation may end with hidden moves, so those that could follow the last event are possibly covered.
 - A history, in a Violation too, goes back to the last restart. Only a restarting run restarts the component. Otherwise the tester never asks for a restart, except by advising `:stop`.
+- The tester keeps going for a transition after an unplanned response, if that leaves it no more moves away. It only judges that once an input is permitted or no output is allowed, so a reply may have any number of lines.
 - The tester aims to listen once in each state that may be silent, to catch stray outputs, and again if that silence turns out to have been in another state. Silences aren't in the summary.
 - With `interrupts: false`, one silence frees the next input, even if a hidden move may since have led to a state that owes a response. Otherwise the tester could listen forever to a silent component.
 - What's held back goes by the states that were possible at each moment, even if later events rule one out. It's kept across restarts, and doesn't depend on whether `next_step` was called.

@@ -1,8 +1,9 @@
 // Chooses what to do next, so as to get to the transitions that haven't been definitely covered.
 //
-// It plans the cheapest route to one, as if the component would make each choice as hoped. A route
-// that comes to nothing makes its target more costly, so that other targets get their turn, and its
-// guesses too, so that other routes do. Nothing here affects a verdict.
+// It plans the cheapest route to one, as if the component would make each choice as hoped. Another
+// choice does no harm if it leaves the target no farther away. A route that comes to nothing makes
+// its target more costly, so that other targets get their turn, and its guesses too, so that other
+// routes do. Nothing here affects a verdict.
 
 import bitset { BitSet }
 import graph
@@ -20,8 +21,17 @@ const miss_cost = 16 * step_cost
 
 pub type Advice = send(Size) | listen | stop
 
-// The edges before `done` have gone as planned.
-type Route { edges: List<Size>, target: Size, done: Size = 0, has_waited: Bool = false }
+type Route {
+  edges: List<Size>,
+  target: Size,
+  // How many of the edges are behind it. The number that are left never grows.
+  done: Size = 0,
+  // How many unplanned events there have been since it last got nearer, and how many before that.
+  stalls: Size = 0,
+  delay: Size = 0,
+  // After an unplanned response, the component may not be on the route any more.
+  has_strayed: Bool = false,
+}
 
 // What a route hopes for and can't bring about: that the component is in this one of the possible
 // states, or that it chooses this edge.
@@ -35,6 +45,8 @@ pub type Guide {
   pub readonly interrupts: Bool,
   rng: random.Rng,
   search: graph.Search,
+  // How many edges are on the path to each state that the search has reached.
+  depths: List<Size>,
   setbacks: List<Setbacks>,
   // How often each target has been missed by a route that made each guess. Each has its own counts,
   // or a hopeless target would go on raising the cost of the only way that works to another.
@@ -57,6 +69,7 @@ pub fn Guide.new(machine: Machine, seed: Int, interrupts: Bool) -> Guide {
     interrupts,
     rng: random.new(seed),
     search: graph.Search.new(machine.outgoing.size + 1),
+    depths: List.filled(machine.outgoing.size, 0),
     setbacks: List.filled(machine.edges.size, Setbacks {}),
   }
 }
@@ -80,29 +93,57 @@ pub fn Guide.advise(edit self, tracker: Tracker) -> Advice {
 
   inputs = choices.permitted_inputs(tracker)
   may_speak = choices.may_speak(tracker)
-  if @route is none and @detour == 0 and not @is_exhausted {
+  if @pursue(tracker, inputs, may_speak) is some(advice) { return advice }
+  if @detour == 0 and not @is_exhausted {
     @route = @plan(tracker)
     @is_exhausted = @route is none and is_settled(tracker)
-  }
-
-  if edit @route is some(route) {
-    if route.next_visible(tracker.machine) is some(at) {
-      :input(input) = tracker.machine.edges[route.edges[at]].label else return :listen
-      if inputs.has(input) { return :send(input) }
-
-      // A response may rule out the states that don't take the input.
-      if may_speak and not route.has_waited {
-        route.has_waited = true
-        return :listen
-      }
-    }
-
-    @give_up(tracker.machine, tracker.usage())
+    if @pursue(tracker, inputs, may_speak) is some(advice) { return advice }
   }
 
   if may_speak and @rng.below(2) == 0 { return :listen }
   if @rng.choice(inputs.keys()) is some(input) { return :send(input) }
   if may_speak or tracker.history.last() != :silence { :listen } else { :stop }
+}
+
+// The next step toward the route's target. If there's none, the route is given up.
+fn Guide.pursue(edit self, tracker: Tracker, inputs: Set<Size>, may_speak: Bool) -> Advice? {
+  claim result is none or result == :listen or (result is some(:send(input)) and inputs.has(input))
+
+  // A reply of several lines may lead away and back, so it's only judged once there's a choice.
+  if (try @route).stalls > 0 and may_speak and inputs.is_empty() { return :listen }
+
+  @rejoin(tracker)
+  if @route?.next_step(tracker.machine, inputs, may_speak) is some(advice) { return advice }
+  @reroute(tracker)
+  if @route?.next_step(tracker.machine, inputs, may_speak) is some(advice) { return advice }
+  @give_up(tracker.machine, tracker.usage())
+  none
+}
+
+// Takes a route that has strayed up again, at the first of its states that's possible.
+fn Guide.rejoin(edit self, tracker: Tracker) {
+  edit route = @route else panic("only a route is rejoined")
+  if not route.has_strayed { return }
+  skipped = route.edges[route.done..].find_where(
+    id => tracker.candidates.has(tracker.machine.edges[id].from)
+  ) else return
+  route.has_strayed = false
+  if skipped > 0 { route.advance(route.done + skipped) }
+}
+
+// Gives a route that has strayed another way to its target, if there's one that's no longer.
+fn Guide.reroute(edit self, tracker: Tracker) {
+  route = @route else panic("only a route is rerouted")
+  if not route.has_strayed { return }
+  left = route.edges.size - route.done
+  var edges =
+    @cheapest_path(tracker, tracker.usage(), retry: route.target, most_edges: left) else return
+  if @rng.choice(telltales(tracker.machine, route.target)) is some(id) { edges.push(id) }
+  if edges.size > left { return }
+
+  var mended = Route { ..route, edges: route.edges[..route.done] + edges, has_strayed: false }
+  if edges.size < left { mended.advance(route.done) }
+  @route = mended
 }
 
 // An input to send in place of a listen, unless a response is sure to come. When there's no time to
@@ -135,24 +176,33 @@ pub fn Guide.follow(edit self, tracker: Tracker, label: Label) {
 
   at = route.next_visible(tracker.machine) else panic("a route with nothing to see is given up")
   edge = tracker.machine.edges[route.edges[at]]
-  if edge.label == label {
-    route.done = at + 1
-    route.has_waited = false
+  is_planned = edge.label == label and not route.has_strayed
+  if is_planned {
+    route.advance(at + 1)
     if route.next_visible(tracker.machine) is not none { return }
-  } else if edge.label is :input(_) and tracker.candidates.has(edge.from) {
-    return  // Something else came first, but the input can still be sent.
+  } else {
+    route.stalls += 1
+
+    // Something else came first, but the input can still be sent.
+    if edge.label is :input(_) and tracker.candidates.has(edge.from) { return }
   }
 
   usage = tracker.usage()
-  if is_target(tracker.machine, usage, route.target) {
+  if not is_target(tracker.machine, usage, route.target) {
+    @route = none
+  } else if is_planned or label is :input(_) {
     @give_up(tracker.machine, usage)
   } else {
-    @route = none
+    route.has_strayed = true
   }
 }
 
-// How many edges the route has, or 0 if there's none.
-pub fn Guide.route_size(self) -> Size { @route?.edges.size else 0 }
+// How many steps to allow for the route, or 0 if there's none. Unplanned events only earn it more
+// once it has got nearer, since they may go on for ever.
+pub fn Guide.route_steps(self) -> Size {
+  route = @route else return 0
+  2 * route.edges.size + route.delay
+}
 
 // Counts any route as missed, or the session after a restart would begin with the same one.
 pub fn Guide.abandon_route(edit self, tracker: Tracker) {
@@ -198,8 +248,14 @@ fn Guide.plan(edit self, tracker: Tracker) -> Route? {
 }
 
 // Searches from all the possible states for an extra node, to which every target leads, or just the
-// one that's being tried again.
-fn Guide.cheapest_path(edit self, tracker: Tracker, usage: Usage, retry: Size?) -> List<Size>? {
+// one that's being tried again. It doesn't extend a path that has most_edges.
+fn Guide.cheapest_path(
+  edit self,
+  tracker: Tracker,
+  usage: Usage,
+  retry: Size?,
+  most_edges: Size? = none,
+) -> List<Size>? {
   machine = tracker.machine
   goal = machine.outgoing.size
   starts =
@@ -207,18 +263,24 @@ fn Guide.cheapest_path(edit self, tracker: Tracker, usage: Usage, retry: Size?) 
 
   // allow(slow-guard): the check reads each start once, as the search does anyway.
   @search.start(starts)
+  for state, _ in tracker.candidates { @depths[state] = 0 }
   while @search.next() is some((state, _)) {
     if state == goal {
       path = @search.paths.path(goal) else panic("the search has reached the goal")
       return path.edges.map(id => Size(id))
     }
 
+    depth = @depths[state]
+    if depth == most_edges { continue }
     for id in machine.outgoing[state] {
       edge = machine.edges[id]
       if edge.label is :restart { continue }
       setbacks = @setbacks[id]
       cost = step_cost * (1 + setbacks.on_the_way) + @doubt(usage, retry, :edge(id))
-      if not @finished.has(edge.to) { _ = @search.relax(search_step(edge.to, cost, id)) }
+      if not @finished.has(edge.to) and @search.relax(search_step(edge.to, cost, id)) {
+        @depths[edge.to] = depth + 1
+      }
+
       if retry == id {
         _ = @search.relax(search_step(goal, 0, id))
       } else if retry is none and is_target(machine, usage, id) {
@@ -294,4 +356,24 @@ fn has_unseen_rival(machine: Machine, edge: Edge) -> Bool {
 // The position of the next edge that can be seen.
 fn Route.next_visible(self, machine: Machine) -> Size? {
   @done + try @edges[@done..].find_where(id => machine.edges[id].label is not :hidden)
+}
+
+// What the route calls for, unless it has strayed or has already listened in vain.
+fn Route.next_step(self, machine: Machine, inputs: Set<Size>, may_speak: Bool) -> Advice? {
+  if @has_strayed { return none }
+  at = try @next_visible(machine)
+  if machine.edges[@edges[at]].label is :input(input) {
+    if inputs.has(input) { return :send(input) }
+
+    // Only a response can rule out the states that don't take the input.
+    if not may_speak { return none }
+  }
+
+  if @stalls == 0 { :listen } else { none }
+}
+
+// Takes note that the route has got nearer to its target.
+fn Route.advance(edit self, done: Size) {
+  @done = done
+  @delay += replace(edit @stalls, 0)
 }
