@@ -38,6 +38,7 @@ The spec leaves these open.
 - An explanation may end with hidden moves, so those that could follow the last event are possibly covered.
 - A history, in a Violation too, goes back to the last restart. Only a restarting run restarts the component. Otherwise the tester never asks for a restart, except by advising `:stop`.
 - The tester keeps going for a transition after an unplanned response, if that leaves it no more moves away. It only judges that once an input is permitted or no output is allowed, so a reply may have any number of lines.
+- While an untested transition needs an output that may still come, the tester sometimes listens without interrupting, through other outputs and silences, for ever longer stretches. Those that run out are held to half of the events, or a sixteenth while no response is awaited. Besides those, it always waits as long as has worked there before.
 - The tester aims to listen once in each state that may be silent, to catch stray outputs, and again if that silence turns out to have been in another state. Silences aren't in the summary.
 - With `interrupts: false`, one silence frees the next input, even if a hidden move may since have led to a state that owes a response. Otherwise the tester could listen forever to a silent component.
 - What's held back goes by the states that were possible at each moment, even if later events rule one out. It's kept across restarts, and doesn't depend on whether `next_step` was called.

@@ -4,6 +4,10 @@
 // choice does no harm if it leaves the target no farther away. A route that comes to nothing makes
 // its target more costly, so that other targets get their turn, and its guesses too, so that other
 // routes do. Nothing here affects a verdict.
+//
+// While outputs may come, a route that has stalled can wait for them. There's no telling how long
+// that needs, so a wait that runs out is twice as long the next time. Those are paid for from a
+// credit that each event adds to, so outputs that never come only get a share of the steps.
 
 import bitset { BitSet }
 import graph
@@ -18,6 +22,11 @@ const step_cost = 8
 
 // The most that a guess costs once it has let a target down.
 const miss_cost = 16 * step_cost
+
+// What a listen takes from the credit, which earns 1 for each event. It's more if no response is
+// awaited, since a silence takes all of the patience.
+const listen_price = 2
+const quiet_listen_price = 16
 
 pub type Advice = send(Size) | listen | stop
 
@@ -40,6 +49,9 @@ type Guess = start(Size) | edge(Size)
 // How many targets have been missed by guessing an edge, and how often it was missed as a target.
 data Setbacks { on_the_way: Size = 0, as_target: Size = 0 }
 
+// The most stalls that a route has got over at an edge, and the credit for its next long wait.
+data Waits { longest: Size = 0, budget: Size = listen_price }
+
 pub type Guide {
   // Whether an input may be sent while a response may be owed.
   pub readonly interrupts: Bool,
@@ -48,6 +60,8 @@ pub type Guide {
   // How many edges are on the path to each state that the search has reached.
   depths: List<Size>,
   setbacks: List<Setbacks>,
+  waits: List<Waits>,
+  credit: Size = 0,
   // How often each target has been missed by a route that made each guess. Each has its own counts,
   // or a hopeless target would go on raising the cost of the only way that works to another.
   misses: Map<(Size, Guess), Int> = Map(),
@@ -71,10 +85,12 @@ pub fn Guide.new(machine: Machine, seed: Int, interrupts: Bool) -> Guide {
     search: graph.Search.new(machine.outgoing.size + 1),
     depths: List.filled(machine.outgoing.size, 0),
     setbacks: List.filled(machine.edges.size, Setbacks {}),
+    waits: List.filled(machine.edges.size, Waits {}),
   }
 }
 
-pub fn Guide.advise(edit self, tracker: Tracker) -> Advice {
+// If it's hurried, there's no time to hear a silence.
+pub fn Guide.advise(edit self, tracker: Tracker, is_hurried: Bool = false) -> Advice {
   claim if result is :send(input) { choices.is_permitted(tracker, input) }
   claim if result is :send(_) and not @interrupts and choices.is_in_debt(tracker) {
     tracker.history.last() == :silence
@@ -93,11 +109,11 @@ pub fn Guide.advise(edit self, tracker: Tracker) -> Advice {
 
   inputs = choices.permitted_inputs(tracker)
   may_speak = choices.may_speak(tracker)
-  if @pursue(tracker, inputs, may_speak) is some(advice) { return advice }
+  if @pursue(tracker, inputs, may_speak, is_hurried) is some(advice) { return advice }
   if @detour == 0 and not @is_exhausted {
     @route = @plan(tracker)
     @is_exhausted = @route is none and is_settled(tracker)
-    if @pursue(tracker, inputs, may_speak) is some(advice) { return advice }
+    if @pursue(tracker, inputs, may_speak, is_hurried) is some(advice) { return advice }
   }
 
   if may_speak and @rng.below(2) == 0 { return :listen }
@@ -106,7 +122,13 @@ pub fn Guide.advise(edit self, tracker: Tracker) -> Advice {
 }
 
 // The next step toward the route's target. If there's none, the route is given up.
-fn Guide.pursue(edit self, tracker: Tracker, inputs: Set<Size>, may_speak: Bool) -> Advice? {
+fn Guide.pursue(
+  edit self,
+  tracker: Tracker,
+  inputs: Set<Size>,
+  may_speak: Bool,
+  is_hurried: Bool,
+) -> Advice? {
   claim result is none or result == :listen or (result is some(:send(input)) and inputs.has(input))
 
   // A reply of several lines may lead away and back, so it's only judged once there's a choice.
@@ -114,6 +136,7 @@ fn Guide.pursue(edit self, tracker: Tracker, inputs: Set<Size>, may_speak: Bool)
 
   @rejoin(tracker)
   if @route?.next_step(tracker.machine, inputs, may_speak) is some(advice) { return advice }
+  if may_speak and @keep_waiting(tracker, is_hurried) { return :listen }
   @reroute(tracker)
   if @route?.next_step(tracker.machine, inputs, may_speak) is some(advice) { return advice }
   @give_up(tracker.machine, tracker.usage())
@@ -128,7 +151,28 @@ fn Guide.rejoin(edit self, tracker: Tracker) {
     id => tracker.candidates.has(tracker.machine.edges[id].from)
   ) else return
   route.has_strayed = false
-  if skipped > 0 { route.advance(route.done + skipped) }
+  if skipped > 0 {
+    route.arrive(tracker.machine, route.done + skipped, edit @waits)
+  }
+}
+
+// Says whether a route that has stalled should listen again.
+fn Guide.keep_waiting(edit self, tracker: Tracker, is_hurried: Bool) -> Bool {
+  route = @route else panic("only a route waits")
+  id = route.next_edge(tracker.machine) else return false
+  is_awaited = choices.awaits_response(tracker)
+  if is_hurried and not is_awaited { return false }
+
+  // A wait that has worked before needs no credit, or a job that hangs at times would seldom end.
+  edit waits = @waits[id]
+  if route.stalls <= waits.longest { return true }
+  if @credit < waits.budget { return false }
+  price = if is_awaited { listen_price } else { quiet_listen_price }
+  if route.stalls * price <= waits.budget { return true }
+
+  @credit -= waits.budget
+  waits.budget *= 2
+  false
 }
 
 // Gives a route that has strayed another way to its target, if there's one that's no longer.
@@ -160,6 +204,7 @@ pub fn Guide.input_instead(edit self, tracker: Tracker) -> Size? {
 
 // Takes note of an event that the tracker has just recorded, whether or not it was advised.
 pub fn Guide.follow(edit self, tracker: Tracker, label: Label) {
+  @credit += 1
   if label is :restart {
     @route = none
 
@@ -178,7 +223,7 @@ pub fn Guide.follow(edit self, tracker: Tracker, label: Label) {
   edge = tracker.machine.edges[route.edges[at]]
   is_planned = edge.label == label and not route.has_strayed
   if is_planned {
-    route.advance(at + 1)
+    route.arrive(tracker.machine, at + 1, edit @waits)
     if route.next_visible(tracker.machine) is not none { return }
   } else {
     route.stalls += 1
@@ -198,10 +243,13 @@ pub fn Guide.follow(edit self, tracker: Tracker, label: Label) {
 }
 
 // How many steps to allow for the route, or 0 if there's none. Unplanned events only earn it more
-// once it has got nearer, since they may go on for ever.
-pub fn Guide.route_steps(self) -> Size {
+// once it has got nearer, since they may go on for ever. It also gets time for a wait, or restarts
+// could cut that short again and again, and it would never be paid for.
+pub fn Guide.route_steps(self, machine: Machine) -> Size {
   route = @route else return 0
-  2 * route.edges.size + route.delay
+  waits = @waits[route.next_edge(machine) else panic("a route with nothing to see is given up")]
+  long_wait = if @credit < waits.budget { 0 } else { waits.budget / listen_price }
+  2 * route.edges.size + route.delay + max(waits.longest, long_wait)
 }
 
 // Counts any route as missed, or the session after a restart would begin with the same one.
@@ -358,11 +406,12 @@ fn Route.next_visible(self, machine: Machine) -> Size? {
   @done + try @edges[@done..].find_where(id => machine.edges[id].label is not :hidden)
 }
 
+fn Route.next_edge(self, machine: Machine) -> Size? { @edges[try @next_visible(machine)] }
+
 // What the route calls for, unless it has strayed or has already listened in vain.
 fn Route.next_step(self, machine: Machine, inputs: Set<Size>, may_speak: Bool) -> Advice? {
   if @has_strayed { return none }
-  at = try @next_visible(machine)
-  if machine.edges[@edges[at]].label is :input(input) {
+  if machine.edges[try @next_edge(machine)].label is :input(input) {
     if inputs.has(input) { return :send(input) }
 
     // Only a response can rule out the states that don't take the input.
@@ -370,6 +419,13 @@ fn Route.next_step(self, machine: Machine, inputs: Set<Size>, may_speak: Bool) -
   }
 
   if @stalls == 0 { :listen } else { none }
+}
+
+// Moves on to where the component has got, and remembers how long that took.
+fn Route.arrive(edit self, machine: Machine, done: Size, edit waits: List<Waits>) {
+  id = @next_edge(machine) else panic("a route with nothing to see is given up")
+  waits[id].longest = max(waits[id].longest, @stalls)
+  @advance(done)
 }
 
 // Takes note that the route has got nearer to its target.

@@ -41,7 +41,7 @@ pub fn Pacer.is_due(edit self, tracker: Tracker, guide: Guide, goal: Size) -> Bo
   @age += 1
 
   // A route gets time to finish, but not for ever, since its next input may never be sent.
-  if @covered >= goal or @age <= @review_at + guide.route_steps() { return false }
+  if @covered >= goal or @age <= @review_at + guide.route_steps(tracker.machine) { return false }
 
   before = replace(edit @covered, @count_covered(tracker))
   if @covered > before and not guide.is_exhausted {

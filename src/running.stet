@@ -91,7 +91,7 @@ fn Tester.advise(edit self, is_hurried: Bool) -> Advice {
   claim if result is :send(input) { @is_free_to_send(input) }
   claim if result is :stop { @tracker.history.last() == :silence }
 
-  advice = @guide.advise(@tracker)
+  advice = @guide.advise(@tracker, is_hurried)
   if advice is :listen { @listen_or_send(is_hurried) } else { advice }
 }
 
