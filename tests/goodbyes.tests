@@ -1,7 +1,9 @@
 // A restarting run that may send nothing doesn't listen for ever, but it sometimes does for long.
 
 import livespec { Component, Restartable, Tester, Violation }
+import random
 import ./kind { Kind }
+import ./plain { Move, PlainModel }
 import ./server { Protocol, add_request }
 
 fn door_model() -> Protocol {
@@ -74,5 +76,60 @@ test "an output that comes long after a quit still shows" {
     observed: :output("error"),
     states: ["closing"],
     ..,
+  }
+}
+
+// Only the start takes an input. It leads to some states that have only optional outputs.
+fn random_farewell(edit rng: random.Rng) -> PlainModel {
+  size = rng.between(2, 5)
+  var moves: List<Move> = [Move { from: 0, action: :input(0), to: 1 }]
+  for from in 1..size {
+    for output in 0..rng.between(1, 2) {
+      moves.push(Move { from, action: :output(output), to: rng.between(1, size) })
+    }
+  }
+
+  PlainModel { size: size + 1, moves, excused: List.filled_by(size - 1, at => at + 1) }
+}
+
+// In each session it gives an optional output at every listen, at some or at none.
+data Moody {
+  model: PlainModel,
+  rng: random.Rng,
+  state: Int = 0,
+  chance: F64 = 0.0,
+  inputs: Int = 0,
+}
+
+Moody is Component<Int, Int> {
+  fn send(edit self, _input: Int) {
+    @inputs += 1
+    @state = 1
+    @chance = [0.0, 0.5, 1.0][@rng.below(3)]
+  }
+
+  fn receive(edit self, patience: Duration) -> Int? {
+    if patience == 0s or not @rng.chance(@chance) { return none }
+    move = try @rng.choice(@model.moves.filter(move => move.from == @state))
+    :output(output) = move.action else return none
+    @state = move.to
+    output
+  }
+}
+
+Moody is Restartable<Int, Int> {
+  fn restart(edit self) { @state = 0 }
+}
+
+// The seeds are fixed, since some waits get ever longer, and one could last for a whole run.
+test "whichever optional outputs come, a restarting run never stops sending" {
+  var rng = random.new(each(0..100))
+  model = random_farewell(edit rng)
+  var tester = Tester.new(model.built(), rng.below(1000), interrupts: rng.chance(0.5))
+  var moody = Moody { model, rng }
+  for _ in 0..3 {
+    before = moody.inputs
+    _ = tester.run_with_restarts(edit moody, 2000, 2s, tries: 0)
+    expect moody.inputs > before
   }
 }
