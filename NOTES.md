@@ -30,6 +30,8 @@ The spec leaves these open.
 14. With no limit, or one that's far off, a run makes the same calls and gives the same result as if there were no such thing, about as fast.
 15. Running out of time is never a failure, and never loses one. A wait that's shorter than the patience is never taken for a silence.
 16. Replies that lead to the same state never keep the tester from what lies beyond, whichever my component picks.
+17. Given the time, a restart that would help comes, whichever optional outputs come.
+18. No restart hides a missing response, and a fault that needs a long session or a long wait still shows.
 
 ## Other rules
 - A transition that's added twice counts once.
@@ -48,6 +50,7 @@ The spec leaves these open.
 - Either kind of run goes on at random once everything is covered, and its last step always listens, unless time is up.
 - If the component's `send` fails, the input isn't recorded, though it may have arrived. Restart before going on.
 - A restarting run makes no restart for the sake of a transition that no path from the start leads to.
+- Once everything is covered, a restarting run that may send nothing, where silence is allowed, restarts if the model has an input to send again. It first waits for 1, 2, 1, 4, 1, 2, 1, 8… silences, where 16 outputs count as one. Only a wait that runs out moves it on to the next length.
 - Before a restart that isn't a try's, it listens once more than what's owed needs, so that a stray output isn't dropped unheard, unless the last event was a silence or rule 11's count has been reached. The look for a waiting output before a send doesn't count toward rule 11. A listen that the time limit cuts short does, if it hears an output.
 - How long its sessions are carries over from one restarting run to the next, so many short runs still get restarts and long sessions.
 - A try plays a silence by listening until there is one, and does the same after its last input. It only listens for an output of the history if the model allows one then, and it hasn't already found one waiting before its turn.

@@ -397,6 +397,7 @@ fn Tester.record(edit self, label: Label) -> Bool {
 
   if not @tracker.record(label) { return false }
   @guide.follow(@tracker, label)
+  @pacer.follow(label)
   proof the_past_stays(@holds, @tracker.machine, @guide.interrupts, (old @tracker).history, label)
   @holds.note(@tracker, @guide.interrupts)
   true

@@ -118,6 +118,12 @@ pub fn may_speak(tracker: Tracker) -> Bool {
   allowed_responses(tracker).any(label => label is :output(_))
 }
 
+// There's nothing to do but listen for an output that needn't come.
+pub fn can_only_wait(tracker: Tracker) -> Bool {
+  responses = allowed_responses(tracker)
+  responses.has(:silence) and responses.size > 1 and permitted_inputs(tracker).is_empty()
+}
+
 // After this history, no input is permitted and no output is allowed.
 pub spec fn is_dead_after(machine: Machine, history: [Label]) -> Bool {
   (every input: Size { is_refused(machine, history, input) }) and every edge in machine.edges {

@@ -5,14 +5,20 @@
 // whether what's left needs a restart or a longer session, or will never happen. So sessions are
 // allowed 1, 2, 1, 4, 1, 2, 1, 8… times the least length, which gives each length the same share of
 // the steps.
+//
+// Once everything is covered, a session only ends if the run may send nothing. There's no telling
+// then whether an optional output is just late, so the waits for one take the same turns.
 
 import bitset { BitSet }
 import ./guide { Guide }
-import ./machine { Machine }
+import ./machine { Label, Machine }
 import ./tracker { Tracker }
 
 // The fewest steps that a session is allowed.
 const least_length = 8
+
+// The shortest wait lasts for this many optional outputs, or one silence, which takes far longer.
+const least_wait = 16
 
 pub type Pacer {
   // How many of the machine's edges are the model's transitions.
@@ -25,6 +31,10 @@ pub type Pacer {
   covered: Size = 0,
   // The place in the sequence of lengths. Only a session that used up its own in vain moves it on.
   turn: Size = 1,
+  // How long the runs have waited since the last input or restart, and the waits' own turn.
+  waited: Size = 0,
+  wait_turn: Size = 1,
+  has_sent: Bool = false,
 }
 
 pub fn Pacer.new(transitions: Size) -> Pacer { Pacer { transitions } }
@@ -50,6 +60,24 @@ pub fn Pacer.is_due(edit self, tracker: Tracker, guide: Guide, goal: Size) -> Bo
   }
 
   @covered < goal
+}
+
+// Everything is covered, and some of it is inputs, which a restart would let the run send again.
+pub fn Pacer.could_only_send_again(self, goal: Size) -> Bool { @covered >= goal > 0 and @has_sent }
+
+// Counts a step of waiting for an optional output, and says whether to go on.
+pub fn Pacer.keep_waiting(edit self, tracker: Tracker) -> Bool {
+  @waited += if tracker.history.last() == :silence { least_wait } else { 1 }
+  not @is_wait_over()
+}
+
+fn Pacer.is_wait_over(self) -> Bool { @waited >= least_wait << @wait_turn.trailing_zeros() }
+
+// Takes note of an event that has just been recorded, whether or not a restarting run caused it.
+pub fn Pacer.follow(edit self, label: Label) {
+  if label is :input(_) { @has_sent = true }
+  if label is :restart and @is_wait_over() { @wait_turn += 1 }
+  if label is :input(_) | :restart { @waited = 0 }
 }
 
 // Takes note of a restart that has just been recorded.

@@ -10,9 +10,10 @@ pub trait Restartable<Input, Output>: Component<Input, Output> {
   restart(edit self) fails Self.RestartFailure
 }
 
-// Tests a component as `run` does, but restarts it when nothing more can happen, and now and then
-// to get at transitions that aren't definitely covered. A restart is one step. It only ends early
-// if nothing can happen after a restart either, or time is up.
+// Tests a component as `run` does, but restarts it when nothing more can happen, when it has waited
+// for optional outputs with nothing to send, and now and then to get at transitions that aren't
+// definitely covered. A restart is one step. It only ends early if nothing can happen after a
+// restart either, or time is up.
 //
 // After a violation it makes at most this many tries, which each restart the component and play
 // some of the failing history again, and then it fails with a report. The tries share the time
@@ -141,7 +142,9 @@ fn Tester.choose(
   if not is_due {
     advice = @advise(is_hurried)
     @guide.note_finished(@tracker)
-    return advice
+    is_idle =
+      advice is :listen and @pacer.could_only_send_again(goal) and choices.can_only_wait(@tracker)
+    if not is_idle or @pacer.keep_waiting(@tracker) { return advice }
   }
 
   // A restart mustn't hide a missing response, or drop a stray one unheard. A model may always owe

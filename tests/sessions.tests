@@ -38,10 +38,19 @@ Line is Restartable<Int, Int> {
   }
 }
 
+fn may_send(model: PlainModel, history: History) -> Bool {
+  states = model.states(history)
+  [0, 1].any(input => states.all(state => model.takes(state, input)))
+}
+
 fn is_dead_end(model: PlainModel, history: History) -> Bool {
   states = model.states(history)
-  not [0, 1].any(input => states.all(state => model.takes(state, input)))
+  not may_send(model, history)
     and not model.moves.any(move => states.has(move.from) and move.action is :output(_))
+}
+
+fn can_only_wait(model: PlainModel, history: History) -> Bool {
+  not may_send(model, history) and not model.states(history).all(state => model.owes(state))
 }
 
 fn is_definite(model: PlainModel, sessions: [Session], move: Move) -> Bool {
@@ -63,6 +72,8 @@ test "a correct component passes, and is only restarted when the rules allow" (s
     expect session.passed.last() is some(:output(_) | :silence)
     expect not model.awaits_response(session.passed) or session.listens_since_input >= state_count
     expect is_dead_end(model, session.passed)
+      or (can_only_wait(model, session.passed)
+        and model.moves.any(move => move.action is :input(_)))
       or not model.moves.all(move => is_definite(model, line.ended[..at + 1], move))
   }
 
