@@ -240,3 +240,36 @@ test "a hurried run doesn't drop a stray output that's waiting when it restarts"
 
   expect timed.server.restarts() == 0
 }
+
+// The first request picks how the session goes, and nothing leads back.
+fn picker(reply_to_c: Str) -> Protocol {
+  var model = Protocol.new("new")
+  for input in ["a", "b"] { add_request(edit model, "new", input, ["ok on"]) }
+  add_request(edit model, "new", "c", ["{reply_to_c} on"])
+  add_request(edit model, "on", "ping", ["pong"])
+  model
+}
+
+fn with_news(take model: Protocol) -> Protocol {
+  model.allow_silence("on")
+  model.output("on", "news", "on")
+  model
+}
+
+test "an optional output that never comes doesn't keep a hurried run from restarting" {
+  var tester = Tester.new(with_news(picker("ok")), each(0..20))
+  var timed = quick_server(picker("error"))
+  expect Kind.restarting.run(
+    edit tester,
+    edit timed,
+    1_000_000,
+    1m,
+    time_limit: 30s,
+  ) fails Violation { observed: :output("error"), .. }
+}
+
+test "a hurried run covers all but an optional output that never comes" {
+  var tester = Tester.new(with_news(picker("ok")), each(0..20)), timed = quick_server(picker("ok"))
+  summary = Kind.restarting.run(edit tester, edit timed, 1_000_000, 1m, time_limit: 30s)
+  expect summary.definite.size == 8 and timed.was_kept_to(30s)
+}
