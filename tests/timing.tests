@@ -1,6 +1,7 @@
 // What either kind of run does with a time limit.
 
-import livespec { FailureReport, Tester, Violation }
+import livespec { FailureReport, Tester, Transition, Violation }
+import random
 import ./kind { Kind }
 import ./server { Protocol, Server, add_request, getting, mail_model }
 import ./timed { Timed }
@@ -272,4 +273,91 @@ test "a hurried run covers all but an optional output that never comes" {
   var tester = Tester.new(with_news(picker("ok")), each(0..20)), timed = quick_server(picker("ok"))
   summary = Kind.restarting.run(edit tester, edit timed, 1_000_000, 1m, time_limit: 30s)
   expect summary.definite.size == 8 and timed.was_kept_to(30s)
+}
+
+const service_size = 8
+
+// Each state has a few requests, which mostly lead on. The start has one at least.
+fn random_service(edit rng: random.Rng) -> Protocol {
+  var model = Protocol.new("0")
+  for at in 0..service_size {
+    for input in 0..rng.between(Int(at == 0), 3) {
+      to = rng.between(if rng.chance(0.8) { at } else { 0 }, service_size)
+      add_request(edit model, "{at}", "{input}", ["ok {to}"])
+    }
+  }
+
+  model
+}
+
+fn hurried_coverage(
+  model: Protocol,
+  real: Protocol,
+  seed: Int,
+) -> List<Transition<Text, Text, Text>> {
+  var tester = Tester.new(model, seed), timed = quick_server(real)
+  tester.run_with_restarts(edit timed, 1_000_000, 1m, tries: 0, time_limit: 10s).definite
+}
+
+// The seeds are fixed, since steering is a heuristic, and a long enough search would find bad luck.
+test "optional outputs that never come take nothing from what a hurried run covers" {
+  seed = each(0..40)
+  var rng = random.new(seed)
+  real = random_service(edit rng)
+  var model = copy real
+  for at in 0..=service_size {
+    if rng.chance(0.5) { continue }
+    model.allow_silence("{at}")
+    model.output("{at}", "news", "{rng.between(0, service_size)}")
+  }
+
+  expect hurried_coverage(model, real, seed) == hurried_coverage(real, real, seed)
+}
+
+// After the reply to "watch", there may be any number of news, and nothing more can be sent.
+fn feed() -> Protocol {
+  var model = Protocol.new("new")
+  add_request(edit model, "new", "watch", ["ok on"])
+  with_news(model)
+}
+
+// After that reply, it has this many news waiting, and then an error.
+fn faulty_feed(count: Int) -> Timed {
+  var model = Protocol.new("new")
+  add_request(edit model, "new", "watch", ["ok 0"])
+  for at in 0..count { model.output("{at}", "news", "{at + 1}") }
+  model.output("{count}", "error", "broken")
+  quick_server(model)
+}
+
+test "a hurried run hears the optional outputs that are waiting, and at times very many" {
+  count = each(0, 1, 10, 200)
+  var tester = Tester.new(feed(), each(0..5)), timed = faulty_feed(count)
+  expect Kind.restarting.run(
+    edit tester,
+    edit timed,
+    1_000_000,
+    1m,
+    time_limit: 30s,
+  ) fails Violation { observed: :output("error"), .. }
+
+  expect count > 10 or timed.server.restarts() == 0
+}
+
+test "a hurried run restarts, though an optional output is always waiting" {
+  var tester = Tester.new(feed(), each(0..5)), timed = quick_server(feed())
+  _ = Kind.restarting.run(edit tester, edit timed, 1_000_000, 1m, time_limit: 30s)
+  expect timed.server.restarts() > 10
+}
+
+test "a hurried run goes on listening to an optional output that comes again and again" {
+  var model = ticker()
+  model.allow_silence("on")
+  var tester = Tester.new(model), timed = time_bomb()
+  expect Kind.restarting.run(edit tester, edit timed, 1000, 1m, time_limit: 30s) fails Violation {
+    observed: :output("boom"),
+    ..,
+  }
+
+  expect timed.calls.all(call => call.request is :receive(wait) and wait > 0s)
 }
