@@ -10,7 +10,8 @@ The spec leaves these open.
 - **Does a restarting run avoid an input that ends the session, such as a quit?** No. It chooses inputs as a run does, so a fault that needs a long session is unlikely to show while the model offers a way out at every turn.
 - **What does a try do with an input that a run would withhold?** It listens while a response is awaited, and then leaves the input out if it's still not permitted. It never adds an input or changes their order, even where sending one again would get it back on track.
 - **What goes with a stretch of inputs that's left out?** The ticket doesn't say, so several ways are tried: without the outputs and silences among and after those inputs, with just the silences, and with both. The first two are also tried without listening for any of the history's outputs.
-- **What does a run do with less than the patience left?** It can't hear a silence any more, and one listen to a quiet component would use up all its time. So where the model allows silence, it sends an input instead if it's free to. It also restarts without waiting for a stray output, if the last event was an output and no other is allowed. An optional or stray output that isn't already waiting may then be missed. A last step and a try listen as usual, and so does a run that has nothing else that it may do, as after a quit that gets no reply.
+- **What does a run do with less than the patience left?** It can't hear a silence any more, and one listen to a quiet component would use up all its time. So where the model allows silence, it sends an input instead if it's free to. It also restarts without waiting for a stray or optional output, if the last event was an output and no possible state owes a response. An optional or stray output that isn't already waiting may then be missed. A last step and a try listen as usual, and so does a run that has nothing else that it may do, as after a quit that gets no reply.
+- **Is an output optional if only a hidden move leads to the state that owes it?** Not to a run with less than the patience left. A possible state then owes a response, so rule 11 holds the restart back until there's a silence, which that run can't hear. Put the output on the state with `allow_silence`.
 - **What if a wait that the limit cut short comes back empty before the limit?** The component has said that nothing comes in the time that was left, so the run ends, or the tries do.
 
 ## Rules that must always hold
@@ -57,4 +58,6 @@ The spec leaves these open.
 - The tries after the first play parts of the shortest failure so far. Once the component has answered the same events in two ways, a miss proves nothing, so they're picked at random and all of them are used, if there's time.
 - After the tries, the tester stands where the last one ended. Restart before going on.
 - A receive that's under way when time is up is judged as usual, if it gives an output or had the full patience.
+- With less than the patience left, a restarting run hears the outputs that are waiting before it restarts. It stops at 16 optional ones, or at the ever longer lengths of its waits.
+- With that little time and nothing to send, it restarts at once after an output, unless it listened for that one with nothing owed and the model allows it again. It makes no restart just for the sake of optional outputs that are allowed where it stands.
 - A negative time limit is like one of zero.

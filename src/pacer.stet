@@ -47,14 +47,24 @@ pub fn Pacer.count_reachable(self, machine: Machine) -> Size {
 }
 
 // Counts a step, and says whether the session should end so that goal transitions can be covered.
-pub fn Pacer.is_due(edit self, tracker: Tracker, guide: Guide, goal: Size) -> Bool {
+pub fn Pacer.is_due(
+  edit self,
+  tracker: Tracker,
+  guide: Guide,
+  goal: Size,
+  is_hurried: Bool,
+) -> Bool {
   @age += 1
 
   // A route gets time to finish, but not for ever, since its next input may never be sent.
   if @covered >= goal or @age <= @review_at + guide.route_steps(tracker.machine) { return false }
 
   before = replace(edit @covered, @count_covered(tracker))
-  if @covered > before and not guide.is_exhausted {
+  is_covering = @covered > before and not guide.is_exhausted
+
+  // A hurried run can't wait for the optional outputs that are open to it, and a restart wouldn't
+  // make them come.
+  if is_covering or (is_hurried and @covered + count_open_options(tracker) >= goal) {
     @review_at = @age + max(least_length, @age / 4)
     return false
   }
@@ -101,4 +111,16 @@ pub fn Pacer.begin_session(edit self, tracker: Tracker, edit guide: Guide) {
 
 fn Pacer.count_covered(self, tracker: Tracker) -> Size {
   tracker.usage().always.count_in(0, @transitions)
+}
+
+// How many optional outputs of the possible states aren't definitely covered.
+fn count_open_options(tracker: Tracker) -> Size {
+  machine = tracker.machine
+  covered = tracker.usage().always
+  quiet_states = tracker.candidates.keys().filter(state => not machine.owes(state))
+  quiet_states.sum(
+    state => machine.outgoing[state].count(
+      id => machine.edges[id].label is :output(_) and not covered.has(id)
+    )
+  )
 }

@@ -99,9 +99,7 @@ fn Tester.run_sessions<State, Input, Output, C: Restartable<Input, Output>>(
       :stop => {
         if is_start_dead { break }
 
-        // A hurried run hasn't listened for a stray output, but one may be waiting.
-        may_have_stray = is_hurried and not choices.may_speak(@tracker)
-        if not (may_have_stray and @hear_waiting(edit component, deadline)) {
+        if not (is_hurried and @should_look() and @hear_waiting(edit component, deadline)) {
           @restart(edit component, deadline)
         }
       }
@@ -128,15 +126,18 @@ fn Tester.choose(
     @may_restart() and (goal > 0 or @tracker.history.last() == :silence)
   }
 
-  is_due = @pacer.is_due(@tracker, @guide, goal)
+  is_due = @pacer.is_due(@tracker, @guide, goal, is_hurried)
 
-  // Listening for a stray output would use up a hurried run's time.
+  // Listening for a stray or optional output would use up a hurried run's time. It only risks that
+  // for one that it has just listened for and heard, since those may be all that there is to test.
   if is_hurried
       and goal > 0
       and not choices.awaits_response(@tracker)
-      and @tracker.history.last() is some(:output(_))
-      and not choices.may_speak(@tracker) {
-    if is_due or choices.is_dead_end(@tracker) { return :stop }
+      and @tracker.history.last() is some(:output(output)) {
+    is_streaming = has_lingered and choices.allowed_responses(@tracker).has(:output(output))
+    if is_due or (choices.permitted_inputs(@tracker).is_empty() and not is_streaming) {
+      return :stop
+    }
   }
 
   if not is_due {
@@ -153,6 +154,15 @@ fn Tester.choose(
     or (has_lingered and not choices.awaits_response(@tracker))
     or listens >= @model.states.size
   if has_heard_enough { :stop } else { @listen_or_send(is_hurried) }
+}
+
+// A hurried run hasn't listened for a stray or optional output before its restart, but one may be
+// waiting. An optional one may always be, so there's a limit.
+fn Tester.should_look(edit self) -> Bool {
+  claim identical(@tracker, old @tracker)
+
+  if not choices.may_speak(@tracker) { return true }
+  not choices.awaits_response(@tracker) and @pacer.keep_waiting(@tracker)
 }
 
 fn Tester.restart<State, Input, Output, C: Restartable<Input, Output>>(
