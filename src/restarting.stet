@@ -153,7 +153,14 @@ fn Tester.choose(
   has_heard_enough = @tracker.history.last() == :silence
     or (has_lingered and not choices.awaits_response(@tracker))
     or listens >= @model.states.size
-  if has_heard_enough { :stop } else { @listen_or_send(is_hurried) }
+  if has_heard_enough { return :stop }
+
+  // A hurried run can't listen where that may use up its time, so it goes on testing meanwhile.
+  if is_hurried and choices.allowed_responses(@tracker).has(:silence) {
+    @advise(is_hurried)
+  } else {
+    :listen
+  }
 }
 
 // A hurried run hasn't listened for a stray or optional output before its restart, but one may be

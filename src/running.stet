@@ -92,14 +92,11 @@ fn Tester.advise(edit self, is_hurried: Bool) -> Advice {
   claim if result is :stop { @tracker.history.last() == :silence }
 
   advice = @guide.advise(@tracker, is_hurried)
-  if advice is :listen { @listen_or_send(is_hurried) } else { advice }
-}
-
-fn Tester.listen_or_send(edit self, is_hurried: Bool) -> Advice {
-  claim identical(@tracker, old @tracker)
-  claim result is :listen or (result is :send(input) and @is_free_to_send(input))
-
-  if is_hurried and @guide.input_instead(@tracker) is some(input) { :send(input) } else { :listen }
+  if is_hurried and advice is :listen and @guide.input_instead(@tracker) is some(input) {
+    :send(input)
+  } else {
+    advice
+  }
 }
 
 // Listens while a response is awaited, at most this many times.

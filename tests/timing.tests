@@ -361,3 +361,28 @@ test "a hurried run goes on listening to an optional output that comes again and
 
   expect timed.calls.all(call => call.request is :receive(wait) and wait > 0s)
 }
+
+test "a hurried run gets to a distant state, whether or not an optional output lets it restart" {
+  is_hidden = each(false, true)
+  var real = Protocol.new("0"), model = Protocol.new("0")
+  for at in 0..20 {
+    for (input, to) in [("next", (at + 1) % 20), ("clear", 0)] {
+      add_request(edit real, "{at}", input, [if at == 19 { "error" } else { "ok {to}" }])
+      add_request(edit model, "{at}", input, ["ok {to}"])
+      if is_hidden { model.input("{at} with news", input, "{at}.{input}") }
+    }
+
+    model.allow_silence("{at}")
+    if is_hidden { model.hidden("{at}", "{at} with news") }
+    model.output(if is_hidden { "{at} with news" } else { "{at}" }, "news", "{at}")
+  }
+
+  var tester = Tester.new(model, each(0..20)), timed = quick_server(real)
+  expect Kind.restarting.run(
+    edit tester,
+    edit timed,
+    1_000_000,
+    8m,
+    time_limit: 4m,
+  ) fails Violation { observed: :output("error"), .. }
+}
