@@ -53,6 +53,14 @@ fn can_only_wait(model: PlainModel, history: History) -> Bool {
   not may_send(model, history) and not model.states(history).all(state => model.owes(state))
 }
 
+// It didn't end straight after an input, or too soon for a missing response to show.
+fn was_heard_out(model: PlainModel, session: Session) -> Bool {
+  state_count =
+    Set.of([0] + model.moves.flat_map(move => [move.from, move.to]) + model.excused).size
+  session.passed.last() is some(:output(_) | :silence)
+    and (not model.awaits_response(session.passed) or session.listens_since_input >= state_count)
+}
+
 fn is_definite(model: PlainModel, sessions: [Session], move: Move) -> Bool {
   sessions.any(session => model.endings(session.passed, move).all(ending => ending.has_used))
 }
@@ -66,11 +74,8 @@ test "a correct component passes, and is only restarted when the rules allow" (s
   var line = Line { actor: Actor { model, rng: random.new(rng.next()) } }
   summary = tester.run_with_restarts(edit line, steps, patience, tries: 5)
 
-  state_count =
-    Set.of([0] + model.moves.flat_map(move => [move.from, move.to]) + model.excused).size
   for at, session in line.ended {
-    expect session.passed.last() is some(:output(_) | :silence)
-    expect not model.awaits_response(session.passed) or session.listens_since_input >= state_count
+    expect was_heard_out(model, session)
     expect is_dead_end(model, session.passed)
       or (can_only_wait(model, session.passed)
         and model.moves.any(move => move.action is :input(_)))
@@ -150,4 +155,58 @@ test "it covers whatever a few short random sessions do, though the component ne
     missed = walker.shadow.summary().definite.filter(move => not covered.has(move))
     expect (seed, missed) == (seed, [])
   }
+}
+
+// The moves that some path from the start leads to.
+fn reachable_moves(model: PlainModel) -> List<Move> {
+  var states = Set.of([0])
+  for _ in 0..model.size {
+    for move in model.moves {
+      if states.has(move.from) { states.add(move.to) }
+    }
+  }
+
+  model.moves.filter(move => states.has(move.from))
+}
+
+// The seeds are fixed, since some sessions get ever longer, and one could last for all the runs.
+test "however short the runs are, restarts keep coming while anything is left to cover" {
+  var rng = random.new(each(0..150))
+  model = random_model(edit rng)
+  steps = each(1..=3)
+  var tester = Tester.new(model.built(), rng.below(1000), interrupts: rng.chance(0.5))
+  var line = Line { actor: Actor { model, rng } }
+  for _ in 0..2 {
+    restarts = line.ended.size
+    for _ in 0..200 {
+      _ = tester.run_with_restarts(edit line, steps, patience, tries: 0)
+    }
+
+    covered = tester.summary().definite
+    expect line.ended.size > restarts or covered == reachable_moves(model) or is_dead_end(model, [])
+  }
+
+  expect line.ended.all(session => was_heard_out(model, session))
+}
+
+test "a restart waits for all its listens, whatever is done between the runs" (seed: u64) {
+  var rng = random.new(seed)
+  model = random_model(edit rng)
+  var tester = Tester.new(model.built(), rng.below(1000))
+  var line = Line { actor: Actor { model, rng: random.new(rng.next()) } }
+  for _ in 0..100 {
+    _ = tester.run_with_restarts(edit line, rng.between(1, 3), patience, tries: 0)
+    if rng.chance(0.2) and rng.choice(tester.permitted_inputs()) is some(input) {
+      line.send(input)
+      tester.record_input(input)
+    } else if rng.chance(0.1) {
+      _ = tester.run(edit line, 2, patience)
+    } else if rng.chance(0.05) {
+      line.actor.restart()
+      line.current = Session {}
+      tester.record_restart()
+    }
+  }
+
+  expect line.ended.all(session => was_heard_out(model, session))
 }
