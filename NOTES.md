@@ -25,13 +25,13 @@ The spec leaves these open.
 8. A reported failure really happened. Its history is just what passed between the tester and my component since one start, and the model rejects what came next.
 9. Once a violation is seen, the run fails and reports it, whatever happens in the tries.
 10. My component is never sent an input that it might not be ready for, even in a try.
-11. A restart that's made for coverage doesn't hide a missing response. None comes straight after an input. None comes while a possible state owes a response and the last event wasn't a silence, unless the run has listened, since the last input or restart, as many times as the model has states.
+11. A restart that's made for coverage doesn't hide a missing response. None comes straight after an input. None comes while a possible state owes a response and the last event wasn't a silence, unless the tester's restarting runs have between them listened, since the last input or restart, as many times as the model has states.
 12. A transition that never happens doesn't put off a useful restart for ever, and restarts don't keep a fault that needs a long session from showing.
 13. A run never asks my component to wait past the time limit, and never calls it once time is up.
 14. With no limit, or one that's far off, a run makes the same calls and gives the same result as if there were no such thing, about as fast.
 15. Running out of time is never a failure, and never loses one. A wait that's shorter than the patience is never taken for a silence.
 16. Replies that lead to the same state never keep the tester from what lies beyond, whichever my component picks.
-17. Given the time, a restart that would help comes, whichever optional outputs come.
+17. Given the time, a restart that would help comes, however short my runs are and whichever optional outputs come.
 18. No restart hides a missing response, and a fault that needs a long session or a long wait still shows.
 
 ## Other rules
@@ -48,11 +48,11 @@ The spec leaves these open.
 - A transition whose first state was never possible is just untested, even if only a held-back one leads there.
 - States, inputs and outputs are listed in the order that the model met them, and silence comes last.
 - A report doesn't escape a backslash, so a real `\n` of two characters prints like a line feed. A record or a variant is first printed in Stet's own way, which shows a carriage return in its text as `\x0d` and a tab as `\x09`.
-- Either kind of run goes on at random once everything is covered, and its last step always listens, unless time is up.
+- Either kind of run goes on at random once everything is covered, and its last step listens, unless time is up. A restarting run of just one step restarts instead, if that's due.
 - If the component's `send` fails, the input isn't recorded, though it may have arrived. Restart before going on.
 - A restarting run makes no restart for the sake of a transition that no path from the start leads to.
 - Once everything is covered, a restarting run that may send nothing, where silence is allowed, restarts if the model has an input to send again. It first waits for 1, 2, 1, 4, 1, 2, 1, 8… silences, where 16 outputs count as one. Only a wait that runs out moves it on to the next length.
-- Before a restart that isn't a try's, it listens once more than what's owed needs, so that a stray output isn't dropped unheard, unless the last event was a silence or rule 11's count has been reached. The look for a waiting output before a send doesn't count toward rule 11. A listen that the time limit cuts short does, if it hears an output.
+- Before a restart that isn't a try's, it listens once more than what's owed needs, so that a stray output isn't dropped unheard, unless the last event was a silence or rule 11's count has been reached. A look for a waiting output doesn't count toward rule 11, and nor does what `run` hears or I record myself. The listens after a restarting run's steps do, and so does one that the time limit cuts short, if it hears an output.
 - How long its sessions are carries over from one restarting run to the next, so many short runs still get restarts and long sessions.
 - A try plays a silence by listening until there is one, and does the same after its last input. It only listens for an output of the history if the model allows one then, and it hasn't already found one waiting before its turn.
 - The tries after the first play parts of the shortest failure so far. Once the component has answered the same events in two ways, a miss proves nothing, so they're picked at random and all of them are used, if there's time.

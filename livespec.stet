@@ -38,6 +38,7 @@ pub type Tester<State: Key + Copy + Owned, Input: Key + Copy + Owned, Output: Ke
     @tracker.history,
     @tracker.history.size + 1,
   )
+  claim ends_with_responses(@tracker.history, @pacer.listens)
   claim every method {
     identical(@model, old @model) and @guide.interrupts == old @guide.interrupts
   }
@@ -228,7 +229,14 @@ pub fn Tester.record_silence(edit self) fails Violation<State, Input, Output> {
 // Records that the component was put back in its starting state. What's been covered stays covered.
 pub fn Tester.record_restart(edit self) {
   claim @tracker.history == old @tracker.history + [:restart] and @history().is_empty()
-  claim never panics except [Guide.follow, guide.is_target, guide.Route.next_visible, Guide.give_up]
+  claim never panics except [
+    Guide.follow,
+    guide.is_target,
+    guide.Route.next_visible,
+    guide.Route.arrive,
+    guide.Route.advance,
+    Guide.give_up,
+  ]
   claim terminates
 
   spec state = @tracker.candidates.keys()[0]
@@ -386,7 +394,14 @@ fn Tester.held_back(self) -> List<HeldBack<State, Input, Output>> {
 
 fn Tester.record_permitted_input(edit self, number: Size) {
   proved require number < @model.inputs.size and choices.is_permitted(@tracker, number)
-  claim never panics except [Guide.follow, guide.is_target, guide.Route.next_visible, Guide.give_up]
+  claim never panics except [
+    Guide.follow,
+    guide.is_target,
+    guide.Route.next_visible,
+    guide.Route.arrive,
+    guide.Route.advance,
+    Guide.give_up,
+  ]
 
   proof choices.permitted_input_has_an_edge(@tracker, number)
   if not @record(:input(number)) { panic("a possible state takes a permitted input") }

@@ -35,7 +35,12 @@ pub type Pacer {
   waited: Size = 0,
   wait_turn: Size = 1,
   has_sent: Bool = false,
+  // How often restarting runs have listened since the last input or restart, and whether the last
+  // event came of such a listen, with no response awaited.
+  pub readonly listens: Size = 0,
+  pub readonly has_lingered: Bool = false,
 }
+  claim @listens > 0 or not @has_lingered
 
 pub fn Pacer.new(transitions: Size) -> Pacer { Pacer { transitions } }
 
@@ -81,13 +86,23 @@ pub fn Pacer.keep_waiting(edit self, tracker: Tracker) -> Bool {
   not @is_wait_over()
 }
 
-fn Pacer.is_wait_over(self) -> Bool { @waited >= least_wait << @wait_turn.trailing_zeros() }
+// A turn's length is its lowest set bit.
+fn Pacer.is_wait_over(self) -> Bool { @waited / least_wait >= (@wait_turn & -@wait_turn) }
 
 // Takes note of an event that has just been recorded, whether or not a restarting run caused it.
 pub fn Pacer.follow(edit self, label: Label) {
   if label is :input(_) { @has_sent = true }
   if label is :restart and @is_wait_over() { @wait_turn += 1 }
-  if label is :input(_) | :restart { @waited = 0 }
+  @has_lingered = false
+  if label is :input(_) | :restart {
+    @waited = 0
+    @listens = 0
+  }
+}
+
+pub fn Pacer.count_listen(edit self, was_awaited: Bool) {
+  @listens += 1
+  @has_lingered = not was_awaited
 }
 
 // Takes note of a restart that has just been recorded.

@@ -75,51 +75,55 @@ fn Tester.run_sessions<State, Input, Output, C: Restartable<Input, Output>>(
   is_start_dead = choices.is_dead_end(Tracker.new(@tracker.machine))
   goal = if is_start_dead { 0 } else { @pacer.count_reachable(@tracker.machine) }
 
-  // How often this run has listened since the last input or restart, and whether its last step was
-  // a listen with no response awaited.
-  var listens = 0, has_lingered = false
-  for step in 0..steps {
+  // After its steps it collects what's owed, as `run` does, and those listens count too.
+  for step in 0..2 * steps {
     invariant @tracker.history.size == start + step
-    invariant listens >= 0 and @ends_with_responses(listens)
 
+    if step >= steps and not choices.awaits_response(@tracker) { break }
+
+    // The last step listens. But if it's the only one, a restart has no other.
     is_hurried = deadline.is_within(patience)
-    advice = if step == steps - 1 {
-      Advice.listen
+    advice = if step < steps - 1 {
+      @choose(goal, is_hurried)
+    } else if step == 0 and goal > 0 and @choose(goal, is_hurried) is :stop {
+      Advice.stop
     } else {
-      @choose(goal, listens, has_lingered, is_hurried)
+      Advice.listen
     }
 
-    has_lingered = advice is :listen and not choices.awaits_response(@tracker)
     match advice {
       :send(input) => @offer(edit component, input, deadline)
-      :listen => {
-        @listen(edit component, patience, deadline)
-        listens += 1
-      }
+      :listen => @listen_and_count(edit component, patience, deadline)
       :stop => {
         if is_start_dead { break }
-
         if not (is_hurried and @should_look() and @hear_waiting(edit component, deadline)) {
           @restart(edit component, deadline)
         }
       }
     }
+  }
+}
 
-    if @tracker.history.last() is some(:input(_) | :restart) { listens = 0 }
+// Makes one of the listens that a restart has to wait for.
+fn Tester.listen_and_count<State, Input, Output, C: Component<Input, Output>>(
+  edit self,
+  edit component: C,
+  patience: Duration,
+  deadline: Deadline,
+) fails Violation<State, Input, Output> | OutOfTime | C.Failure {
+  claim @tracker.history.size == (old @tracker).history.size + Int(succeeds)
+  claim if fails OutOfTime(_) { deadline.end is not none }
+  claim if fails Violation(violation) {
+    not @allows(violation.observed) and @is_reported_by(violation, violation.observed)
   }
 
-  @collect(edit component, steps, patience, deadline)
+  was_awaited = choices.awaits_response(@tracker)
+  @listen(edit component, patience, deadline)
+  @pacer.count_listen(was_awaited)
 }
 
 // The guide's advice, unless the session is due to end. :stop calls for a restart.
-fn Tester.choose(
-  edit self,
-  goal: Size,
-  listens: Size,
-  has_lingered: Bool,
-  is_hurried: Bool,
-) -> Advice {
-  proved require @ends_with_responses(listens) and (listens > 0 or not has_lingered)
+fn Tester.choose(edit self, goal: Size, is_hurried: Bool) -> Advice {
   claim identical(@tracker, old @tracker)
   claim if result is :send(input) { @is_free_to_send(input) }
   claim if result is :stop {
@@ -134,7 +138,7 @@ fn Tester.choose(
       and goal > 0
       and not choices.awaits_response(@tracker)
       and @tracker.history.last() is some(:output(output)) {
-    is_streaming = has_lingered and choices.allowed_responses(@tracker).has(:output(output))
+    is_streaming = @pacer.has_lingered and choices.allowed_responses(@tracker).has(:output(output))
     if is_due or (choices.permitted_inputs(@tracker).is_empty() and not is_streaming) {
       return :stop
     }
@@ -151,8 +155,8 @@ fn Tester.choose(
   // A restart mustn't hide a missing response, or drop a stray one unheard. A model may always owe
   // a response, so there's a limit.
   has_heard_enough = @tracker.history.last() == :silence
-    or (has_lingered and not choices.awaits_response(@tracker))
-    or listens >= @model.states.size
+    or (@pacer.has_lingered and not choices.awaits_response(@tracker))
+    or @pacer.listens >= @model.states.size
   if has_heard_enough { return :stop }
 
   // A hurried run can't listen where that may use up its time, so it goes on testing meanwhile.
@@ -195,15 +199,14 @@ fn Tester.restart<State, Input, Output, C: Restartable<Input, Output>>(
 
 // A restart wouldn't come straight after an input, or while a response may be about to come.
 spec fn Tester.may_restart(self) -> Bool {
-  @ends_with_responses(1)
+  ends_with_responses(@tracker.history, 1)
     and (not choices.is_in_debt(@tracker)
       or @tracker.history.last() == :silence
-      or @ends_with_responses(@model.states.size))
+      or ends_with_responses(@tracker.history, @model.states.size))
 }
 
 // The last so many events are outputs and silences, with no input or restart among them.
-spec fn Tester.ends_with_responses(self, count: Int) -> Bool {
-  history = @tracker.history
+spec fn ends_with_responses(history: [Label], count: Int) -> Bool {
   count <= history.size
     and every at in history.size - count..history.size { history[at] is :output(_) | :silence }
 }
