@@ -48,8 +48,9 @@ test "a fault that needs a restart shows, though each run has fewer steps than t
   var tester = Tester.new(rings(), each(0..20))
   var ringer = Ringer {}
   var failure: Violation<Text, Text, Text>? = none
-  for _ in 0..200 {
-    _ = Kind.restarting.run(edit tester, edit ringer, 100, 2s) catch violation {
+  (steps, runs) = each((100, 200), (10, 1000), (2, 5000))
+  for _ in 0..runs {
+    _ = Kind.restarting.run(edit tester, edit ringer, steps, 2s) catch violation {
       failure = violation
       break
     }

@@ -362,6 +362,30 @@ test "a hurried run goes on listening to an optional output that comes again and
   expect timed.calls.all(call => call.request is :receive(wait) and wait > 0s)
 }
 
+test "a hurried run doesn't wait for news when a reply leads to another state that's as good" {
+  // The server's replies lead to either of two rows of states.
+  var real = Protocol.new("a0")
+  for at in 0..30 {
+    next = (at + 1) % 30
+    for row in ["a", "b"] {
+      add_request(edit real, "{row}{at}", "next", ["left a{next}", "right b{next}"])
+      add_request(edit real, "{row}{at}", "clear", ["ok a0"])
+    }
+  }
+
+  var model = copy real
+  for move in real.transitions().filter(move => move.action is :input(_)) {
+    model.allow_silence(move.from)
+    model.output(move.from, "news", move.from)
+  }
+
+  seed = each(0..3)
+  var tester = Tester.new(model, seed), timed = quick_server(real)
+  timed.server.rng = random.stream(seed, 1)
+  summary = tester.run(edit timed, 1_000_000, 10m, time_limit: 5m)
+  expect summary.definite.any(move => move.from == "a29") and timed.elapsed() == 5m
+}
+
 test "a hurried run gets to a distant state, whether or not an optional output lets it restart" {
   is_hidden = each(false, true)
   var real = Protocol.new("0"), model = Protocol.new("0")

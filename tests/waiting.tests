@@ -63,6 +63,29 @@ test "a job that never finishes is canceled" {
     == [:input("start"), :output("more"), :input("cancel")]
 }
 
+test "waiting for a job that never finishes takes no more than half of the steps" {
+  var tester = Tester.new(job_model(), each(0..5)), worker = Worker { length: endless }
+  _ = tester.run(edit worker, 10_000, 2s)
+
+  // The random steps between the waits are two inputs in three.
+  expect tester.history().count(event => event is :input(_)) >= 3000
+}
+
+test "a job is left to finish, though only a silence shows that it has" {
+  var model = Protocol.new("idle")
+  model.input("idle", "start", "busy")
+  model.output("busy", "more", "busy")
+  model.output("busy", "done", "busy")
+  model.hidden("busy", "ready")
+  for state in ["busy", "ready"] { model.input(state, "cancel", "idle") }
+  add_request(edit model, "ready", "fetch", ["ok idle"])
+  var tester = Tester.new(model, each(0..20)), worker = Worker { length: 30, answer: "error" }
+  expect each(Kind.all).run(edit tester, edit worker, 10_000, 2s) fails Violation {
+    observed: :output("error"),
+    ..,
+  }
+}
+
 // A job goes round its stages so many times, with a line for each, and then says "done". If its
 // lines are optional, there's a silence before each.
 data Job { stages: Int, rounds: Int, is_optional: Bool, chance_to_hang: F64 }
