@@ -8,6 +8,7 @@ The spec leaves these open.
 - **May a component go round a loop of hidden moves for ever?** Not while an input waits. If the loop's states have no output and no `allow_silence`, they take whatever a way out of it leads to. A component that may spin there needs `allow_silence` on one of them.
 - **What if an output crosses an input on the way?** Events are judged in the order that they're recorded, so the model has to allow for that. `run` reads a waiting output before it sends, and with `interrupts: false` it waits for owed responses. Neither helps with an unprompted output that's still on its way.
 - **Does a restarting run avoid an input that ends the session, such as a quit?** No. It chooses inputs as a run does, so a fault that needs a long session is unlikely to show while the model offers a way out at every turn.
+- **Once everything is covered, which restarts still help?** Only those that let a run send again after it could only wait for optional outputs, whether or not they come. A session goes on while any input may be sent, or while every possible state owes a response.
 - **What does a try do with an input that a run would withhold?** It listens while a response is awaited, and then leaves the input out if it's still not permitted. It never adds an input or changes their order, even where sending one again would get it back on track.
 - **What goes with a stretch of inputs that's left out?** The ticket doesn't say, so several ways are tried: without the outputs and silences among and after those inputs, with just the silences, and with both. The first two are also tried without listening for any of the history's outputs.
 - **What does a run do with less than the patience left?** It can't hear a silence any more, and one listen to a quiet component would use up all its time. So where the model allows silence, it sends an input instead if it's free to. It also restarts without waiting for a stray or optional output, if the last event was an output and no possible state owes a response. An optional or stray output that isn't already waiting may then be missed. A last step and a try listen as usual, and so does a run that has nothing else that it may do, as after a quit that gets no reply.
@@ -41,7 +42,7 @@ The spec leaves these open.
 - An explanation may end with hidden moves, so those that could follow the last event are possibly covered.
 - A history, in a Violation too, goes back to the last restart. Only a restarting run restarts the component. Otherwise the tester never asks for a restart, except by advising `:stop`.
 - The tester keeps going for a transition after an unplanned response, if that leaves it no more moves away. It only judges that once an input is permitted or no output is allowed, so a reply may have any number of lines.
-- While an untested transition needs an output that may still come, the tester sometimes listens without interrupting, through other outputs and silences, for ever longer stretches. Those that run out are held to half of the events, or a sixteenth while no response is awaited. Besides those, it always waits as long as has worked there before.
+- While an untested transition needs an output that may still come, the tester sometimes listens without interrupting, through other outputs and silences, for ever longer stretches. Those that run out are held to half of the events, or a sixteenth while no response is awaited. A wait that's no longer than one that has worked there before doesn't count toward that.
 - The tester aims to listen once in each state that may be silent, to catch stray outputs, and again if that silence turns out to have been in another state. Silences aren't in the summary.
 - With `interrupts: false`, one silence frees the next input, even if a hidden move may since have led to a state that owes a response. Otherwise the tester could listen forever to a silent component.
 - What's held back goes by the states that were possible at each moment, even if later events rule one out. It's kept across restarts, and doesn't depend on whether `next_step` was called.

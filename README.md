@@ -32,7 +32,7 @@ fn main() {
 3 definite, 0 possible, 1 untested
   untested: heating -- output empty --> off
 ```
-If the kettle never answered, `run` would fail with a `Violation`. It holds what was `observed`, the responses that were `allowed`, the `states` that were possible and the `history`. demo/main.stet shows one, and has a component that speaks unprompted. Where one of your values would print a line feed, a carriage return or a tab, a report shows `\n`, `\r` or `\t`. The values that it holds are as you gave them.
+If the kettle never answered, `run` would fail with a `Violation`. It holds what was `observed`, the responses that were `allowed`, the `states` that were possible and the `history`. demo/main.stet shows one, and has a component that speaks unprompted. Where one of your values would print a line feed, a carriage return or a tab, a report shows `\n`, `\r` or `\t`. The values that it holds are as you gave them. Catch a failure and print it yourself, since the log cuts an uncaught one off at about 1,000 bytes.
 
 ## Describing a model
 States, inputs and outputs can be of any types that can be a Map's keys. Outputs are compared with `==`, so leave out timestamps and the like before you relay one.
@@ -79,9 +79,24 @@ model.input("closed", "log in", "active")
   untested: up -- input ping --> up (held back by crashed)
 ```
 
-**Record events in the order that the component saw them.** `run` reads any output that's waiting before it sends. But over a pipe or a network, an output can cross an input on the way. Either allow for that in the model, or pass `interrupts: false`, which withholds inputs while a response may be owed, unless the last event was a silence. An unprompted output that crosses an input always needs the model to allow for it.
+**Record events in the order that the component saw them.** `run` reads any output that's waiting before it sends, so a component that always has one waiting is never sent an input. Over a pipe or a network, an output can cross an input on the way. Either allow for that in the model, or pass `interrupts: false`, which withholds inputs while a response may be owed, unless the last event was a silence. An unprompted output that crosses an input always needs the model to allow for it.
 
-Each possible state keeps about two bits for each transition and state of the model, and each step copies them. With 120,000 transitions and one possible state, a step takes about 10 µs, or more once the untested transitions are few and far away. With 8,000 transitions and some thousand possible states, it takes about 2 ms. When a transition is first withheld, the tester keeps a list of the possible states, and `summary()` searches that list once for each input that's still held back.
+Each possible state keeps about two bits for each transition and state of the model, and each step copies them. With 120,000 transitions, one possible state and untested transitions nearby, a step takes about 10 µs. It can take far longer:
+- In a state with 20,000 inputs, a step took about 1 ms.
+- With 40,000 replies that never come, a million steps took seven minutes. Steps also slow down once the untested transitions are few and far away.
+- With 8,000 transitions and some thousand possible states, a step takes about 2 ms.
+
+When a transition is first withheld, the tester keeps a list of the possible states, and `summary()` searches that list once for each input that's still held back.
+
+## Steering
+The tester plans a way to an untested transition, and keeps going if another legal reply leaves that no farther away. A reply may have any number of lines. While an untested transition needs an output that may still come, it sometimes listens without interrupting, for ever longer stretches. Stretches that are longer than any that has worked, and come to nothing, are held to half of the steps, or fewer where they may be silences. So a job that never finishes doesn't keep it from the rest.
+
+**Steering is a heuristic.** It's still likely to miss a fault that lies:
+- **Beyond many replies that set it back.** If each of 40 requests in a row is refused half of the time, and another input starts over, 100,000 steps don't get to the end.
+- **Far beyond many transitions that never happen,** since it keeps trying those too. With a spare reply to every request, 40 requests in a row took about 10,000 steps, and 150 took 300,000 or more.
+- **After a job that's long for the run.** Getting past one that could be canceled took five to eight steps for each of its lines, and 50 if they're optional. Other outputs that never come make that longer.
+- **Only on a later visit.** Once everything is covered it picks inputs at random, so it seldom goes far, or lets a long job finish again.
+- **In a later session, once everything is covered.** A restarting run then stays in its session while it may send any input, or a response is sure to come.
 
 ## Restarting, and shortening a failure
 Give your component a restart, which puts it back at its start and drops its waiting outputs. It may fail, as a send may. With the kettle above, import `Restartable` too, and add this.
@@ -94,7 +109,8 @@ Then `tester.run_with_restarts(edit kettle, steps: 100, patience: 2s, tries: 100
 
 - **It restarts when nothing more can happen.** Unless time is up, it only ends early if a fresh start permits no input and allows no output either.
 - **It restarts when a session has stopped covering transitions,** while some that the start leads to aren't definitely covered. Most of those sessions are short, but some get ever longer, so a fault that needs a long session still shows. With one reply that never comes, a fault at the 300th request shows within 20,000 steps. It doesn't avoid inputs that end a session, so leave a quit out of the model to look for such a fault.
-- **It listens first.** No such restart comes straight after an input. None comes while a possible state owes a response and the last event wasn't a silence, unless the run has listened, since the last input or restart, as many times as the model has states.
+- **It restarts when it may send nothing and no output has to come,** even once everything is covered, if it could then send again. Most of those waits are short, but some get ever longer, so a late output still shows.
+- **It listens first.** No such restart comes straight after an input. None comes while a possible state owes a response and the last event wasn't a silence, unless it has listened, since the last input or restart, as many times as the model has states. Those listens add up across one tester's restarting runs, so short runs get restarts too.
 
 **After a violation it makes *tries*,** up to the limit, which use no steps. Each restarts the component and plays some of the failing history again, with the same patience, and the first plays all of it. A try is recorded and judged as usual, leaves out any input that has to be withheld, and ends once its history is longer than the shortest failure's. It's a *repeat* if it ends in a violation with the same observed response as the first. Any other violation only ends that try, and the component's own failure ends them all.
 
@@ -102,7 +118,7 @@ The run then fails with a `FailureReport`. It holds the `first` violation, the `
 ```text
 unexpected silence; allowed: output empty, output boiled; possible states: heating, hot; history: input press; events at first: 1; tries: 2; repeats: 1
 ```
-**A shorter failure may still exist,** even if tries were left unused. Given the time, and a component that always answers alike, they're only left when leaving out any one silence, or any stretch of consecutive inputs, gives no shorter repeat. For a failure with n inputs, finding that out takes about 1.5 × n² tries. If the component's answers are seen to vary, all the tries are used, unless the shortest has no events or time is up. The tester keeps 16 bytes for each event, in tries too.
+**A shorter failure may still exist,** even if tries were left unused. Given the time, and a component that always answers alike, they're only left when leaving out any one silence, or any stretch of consecutive inputs, gives no shorter repeat. For a failure with n inputs and replies of one line, finding that out takes about 1.5 × n² tries. Replies of several lines take far more: three inputs, with 20 lines in each reply, took 5,313. If the component's answers are seen to vary, all the tries are used, unless the shortest has no events or time is up. The tester keeps 16 bytes for each event, in tries too.
 
 ## A time limit
 Either kind of run takes a `time_limit`, which is counted from the call and includes the time spent in your component.
@@ -113,7 +129,7 @@ summary = tester.run_with_restarts(edit kettle, steps: 5000, patience: 2s, tries
 - **A slow send or restart can overrun the limit,** since one that's under way finishes, and is recorded. The tester also finishes its own step, and makes the summary or the report. So leave a margin.
 - **Running out of time isn't a failure.** You get the summary so far, even if a response is still owed, and can go on with another run.
 - **The tries share the limit.** None begins once time is up, one that's under way ends there, and you get the report as it stands.
-- **With less than the patience left, a missing response can't be caught.** The run still tests a component that answers quickly. Where the model allows silence, it sends an input if it may, in place of listening. Where no output is allowed after the last one, it restarts without waiting for a stray one.
+- **With less than the patience left, a missing response can't be caught.** The run still tests a component that answers quickly. Where the model allows silence, it sends an input if it may, in place of listening. After an output, if no possible state owes a response, it restarts without waiting for a stray or optional one, though it hears those that are already waiting. So it's likely to miss a fault in an output that comes unprompted.
 
 A limit that's far off changes nothing, apart from about 0.1 µs a step to read the clock.
 
@@ -161,10 +177,10 @@ An *explanation* is a path through the model that accounts for everything that w
 
 ### What's only tested
 - **`run`'s dealings with the component:** that it takes all its steps, waits for all of the patience, reads a waiting output first, records just what passed, ends at the first failure or violation, listens last, and after its steps only listens, and only for what may be owed. It's run against components that are correct, faulty, slow or cut off, all in the same process.
-- **Restarts:** that they come when they help and not once everything is covered, that long sessions still come, and that the listens before one have the full patience if there's time.
+- **Restarts:** that they come when they help, however short the runs are and whichever optional outputs come, that once everything is covered they only come when nothing may be sent, that long sessions and long waits still come, and that the listens before one have the full patience if there's time.
 - **Tries:** that a violation is reported whatever happens in them, what they play and when they end, that their counts are exact, that the shortest is the best of the repeats, and when some are left unused.
-- **The time limit:** that no call comes once time is up or waits past it, that a wait that's cut short isn't a silence, that a run or its tries don't give up while there's time, that a limit shorter than the patience still tests a quick component, and that one that's far off changes nothing.
-- **Steering:** that it reaches distant transitions, gets round those that never happen, follows a hidden move with something that shows it, listens in each quiet state and follows its seed. It's a heuristic, and doesn't promise to cover all that could be covered. It's slow where many moves that never happen can't be told from those that do, since it has to try them in combination.
+- **The time limit:** that no call comes once time is up or waits past it, that a wait that's cut short isn't a silence, that a run or its tries don't give up while there's time, that a limit shorter than the patience still tests and restarts a quick component, and that one that's far off changes nothing.
+- **Steering:** that it reaches distant transitions, whichever replies lead there, lets a job finish, gets round transitions that never happen, follows a hidden move with something that shows it, listens in each quiet state and follows its seed. It's a heuristic, and doesn't promise to cover all that could be covered. It's slow where many moves that never happen can't be told from those that do, since it has to try them in combination.
 - **Speed:** that following hidden moves takes only a few passes over them, on lines, grids and loops of 2,000 states, that holding thousands of transitions back doesn't slow a test much, and that restarts don't either.
 - `Model.explore`, the printed reports and their escapes, the order of the lists other than `transitions()`, `history()` and `possible_states()`, that `held_back` repeats nothing, and that some response is always allowed.
 
