@@ -1,6 +1,6 @@
 import livespec { Event, ForbiddenInput, HeldBack, Response, Summary, Tester, Violation }
 import random
-import ./plain { History, Move, PlainModel, random_model }
+import ./helpers/plain { History, Move, PlainModel, random_model }
 
 type Subject = Tester<Int, Int, Int>
 

@@ -1,8 +1,8 @@
 // The summary says which transitions the tester was never free to try, and why.
 
 import livespec { Model, Tester }
-import ./parrot { Parrot }
-import ./readiness { Rejecter, door, job_server }
+import ./helpers/parrot { Parrot }
+import ./helpers/unready { Rejecter, door, job_server }
 
 type Subject = Tester<Text, Text, Text>
 

@@ -3,8 +3,8 @@
 import livespec { Component, FailureReport, Restartable, Tester, Violation }
 import random
 import sim
-import ./actor { Actor }
-import ./plain { History, PlainModel, random_model }
+import ./helpers/actor { Actor }
+import ./helpers/plain { History, PlainModel, random_model }
 
 const patience = 5ms
 

@@ -2,8 +2,8 @@
 
 import livespec { Tester }
 import random
-import ./actor { Actor }
-import ./plain { Move, PlainModel }
+import ./helpers/actor { Actor }
+import ./helpers/plain { Move, PlainModel }
 
 // Runs a component that has just the real moves, against a model that has the unused ones too, and
 // returns the real moves that it was never made to take.

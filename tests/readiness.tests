@@ -1,17 +1,8 @@
 // An input doesn't count on a hidden move that needn't happen.
 
-import livespec { Component, ForbiddenInput, Model, Tester }
-import ./parrot { Parrot }
-
-// A door that unlocks unseen, and then creaks when it's pushed.
-pub fn door(may_stay_locked: Bool) -> Model<Text, Text, Text> {
-  var model = Model<Text, Text, Text>.new("locked")
-  if may_stay_locked { model.allow_silence("locked") }
-  model.hidden("locked", "open")
-  model.input("open", "push", "pushed")
-  model.output("pushed", "creak", "open")
-  model
-}
+import livespec { ForbiddenInput, Model, Tester }
+import ./helpers/parrot { Parrot }
+import ./helpers/unready { Rejecter, door, job_server }
 
 test "a door that may stay locked isn't pushed" {
   var tester = Tester.new(door(may_stay_locked: true)), silent = Parrot {}
@@ -50,30 +41,6 @@ test "a timeout that may never come is tested once it shows" {
   tester.record_output("timed out")
   expect tester.permitted_inputs() == ["log in"]
   expect tester.summary().definite.any(move => move.action is :hidden)
-}
-
-// A server that may reject a job without running it.
-pub fn job_server() -> Model<Text, Text, Text> {
-  var model = Model<Text, Text, Text>.new("idle")
-  model.input("idle", "submit", "checking")
-  model.output("checking", "rejected", "idle")
-  model.hidden("checking", "running")
-  model.output("running", "done", "idle")
-  model.input("running", "cancel", "idle")
-  model
-}
-
-// Rejects every job, but only to someone who waits.
-pub data Rejecter { has_job: Bool = false }
-
-pub Rejecter is Component<Text, Text> {
-  fn send(edit self, input: Text) {
-    if input == "submit" { @has_job = true }
-  }
-
-  fn receive(edit self, patience: Duration) -> Text? {
-    if patience > 0s and replace(edit @has_job, false) { "rejected" } else { none }
-  }
 }
 
 test "a server that rejects every job passes" {

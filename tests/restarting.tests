@@ -2,7 +2,7 @@
 
 import livespec { Component, FailureReport, Tester, Violation }
 import random
-import ./server { Protocol, RestartFailed, Server, add_request, getting, mail_model }
+import ./helpers/server { Protocol, RestartFailed, Server, add_request, getting, mail_model }
 
 test "a mail server that may quit is covered in full, if it gives every reply" {
   seed = each(0..20)

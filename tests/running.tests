@@ -1,7 +1,7 @@
 import livespec { Component, Model, Tester, Violation }
 import random
-import ./actor { Actor }
-import ./plain { History, Move, PlainModel, random_model }
+import ./helpers/actor { Actor }
+import ./helpers/plain { History, Move, PlainModel, random_model }
 
 test "a correct component passes, and its coverage brackets what it really did" (seed: u64) {
   var rng = random.new(seed)

@@ -2,8 +2,8 @@
 
 import livespec { Component, Restartable, Tester }
 import random
-import ./actor { Actor }
-import ./plain { History, Move, PlainModel, random_model }
+import ./helpers/actor { Actor }
+import ./helpers/plain { History, Move, PlainModel, random_model }
 
 const patience = 3s
 

@@ -1,8 +1,8 @@
 // The listens that a restart has to wait for add up across restarting runs.
 
 import livespec { Component, Restartable, Tester, Violation }
-import ./kind { Kind }
-import ./server { Protocol }
+import ./helpers/kind { Kind }
+import ./helpers/server { Protocol }
 
 // The first input picks one of three rings, whose states always owe a tick. It has 121 states.
 fn rings() -> Protocol {

@@ -2,7 +2,7 @@
 
 import livespec { Component, FailureReport, Tester }
 import random
-import ./server { Protocol, Server, add_request, getting, mail_model }
+import ./helpers/server { Protocol, Server, add_request, getting, mail_model }
 
 type Subject = Tester<Text, Text, Text>
 

@@ -1,7 +1,7 @@
 import livespec { Model, Step, Tester }
 import random
-import ./parrot { Parrot }
-import ./plain { Move, random_model }
+import ./helpers/parrot { Parrot }
+import ./helpers/plain { Move, random_model }
 
 type Subject = Tester<Int, Int, Int>
 

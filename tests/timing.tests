@@ -2,9 +2,9 @@
 
 import livespec { FailureReport, Tester, Transition, Violation }
 import random
-import ./kind { Kind }
-import ./server { Protocol, Server, add_request, getting, mail_model }
-import ./timed { Timed }
+import ./helpers/kind { Kind }
+import ./helpers/server { Protocol, Server, add_request, getting, mail_model }
+import ./helpers/timed { Timed }
 
 fn ticker() -> Protocol {
   var model = Protocol.new("on")

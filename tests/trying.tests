@@ -2,7 +2,7 @@
 
 import livespec { Component, Event, FailureReport, Model, Restartable, Tester }
 import random
-import ./plain { History }
+import ./helpers/plain { History }
 
 const patience = 3s
 

@@ -2,10 +2,10 @@
 
 import livespec { Component, Restartable, Tester, Violation }
 import random
-import ./actor { Actor }
-import ./kind { Kind }
-import ./plain { Move, PlainModel }
-import ./server { Protocol, add_request }
+import ./helpers/actor { Actor }
+import ./helpers/kind { Kind }
+import ./helpers/plain { Move, PlainModel }
+import ./helpers/server { Protocol, add_request }
 
 // In each state, "next" leads to the next one and "clear" to the first, with any of these replies.
 fn dial_model(size: Int, replies: [Str]) -> Protocol {

@@ -2,8 +2,8 @@
 
 import livespec { Component, Restartable, Tester, Violation }
 import random
-import ./kind { Kind }
-import ./server { Protocol, add_request }
+import ./helpers/kind { Kind }
+import ./helpers/server { Protocol, add_request }
 
 fn job_model() -> Protocol {
   var model = Protocol.new("idle")
