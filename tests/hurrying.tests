@@ -4,47 +4,30 @@ import livespec { Component, FailureReport, Restartable, Tester, Violation }
 import random
 import sim
 import ./helpers/actor { Actor }
-import ./helpers/plain { History, PlainModel, random_model }
+import ./helpers/plain { PlainModel, random_model }
+import ./helpers/wire { Disconnected, Wire }
 
 const patience = 5ms
 
 // No model allows this output.
 const fault = 2
 
-// A connection to an Actor, whose calls take random times. It keeps what passed in each session,
-// and panics at a call that's too late or a wait that's too long.
-data SlowLine {
-  actor: Actor,
-  rng: random.Rng,
-  fault_chance: F64,
-  end: MonotonicTime = MonotonicTime.distant_future(),
-  sessions: List<History> = [[]],
-}
+// An Actor whose calls take random times, and which may give the fault in place of a reply.
+data SlowActor { actor: Actor, rng: random.Rng, fault_chance: F64 }
 
-fn SlowLine.new(model: PlainModel, seed: u64, fault_chance: F64) -> SlowLine {
-  sim.set_max_delay(0ms)
-  var rng = random.new(seed)
-  SlowLine { actor: Actor { model, rng: random.new(rng.next()) }, rng, fault_chance }
-}
-
-// Checks the call, and picks how long it needs. Whole milliseconds make for ties with the limit.
-fn SlowLine.begin_call(edit self, wait: Duration) -> Duration {
-  now = Clock.monotonic()
-  if now >= @end or now + wait > @end { panic("a wait of {wait}, with {@end - now} left") }
+// Whole milliseconds make for ties with the limit.
+fn SlowActor.pick_delay(edit self) -> Duration {
   if @rng.chance(0.6) { 0s } else { 1ms * @rng.below(patience.ms() + 1) }
 }
 
-fn SlowLine.current(self) -> edit History { @sessions[@sessions.size - 1] }
-
-SlowLine is Component<Int, Int> {
+SlowActor is Component<Int, Int> {
   fn send(edit self, input: Int) {
-    sim.sleep(@begin_call(0s))
+    sim.sleep(@pick_delay())
     @actor.send(input)
-    @current().push(:input(input))
   }
 
   fn receive(edit self, wait: Duration) -> Int? {
-    delay = @begin_call(wait)
+    delay = @pick_delay()
     reply: Int? = if delay > wait {
       none
     } else if @rng.chance(@fault_chance) {
@@ -55,22 +38,22 @@ SlowLine is Component<Int, Int> {
 
     // Even a look for a waiting output may take a moment.
     sim.sleep(if reply is none { max(wait, delay / 5) } else { delay })
-    if reply is some(output) {
-      @current().push(:output(output))
-    } else if wait == patience {
-      @current().push(:silence)
-    }
-
     reply
   }
 }
 
-SlowLine is Restartable<Int, Int> {
+SlowActor is Restartable<Int, Int> {
   fn restart(edit self) {
-    sim.sleep(@begin_call(0s))
-    @actor.state = 0
-    @sessions.push([])
+    sim.sleep(@pick_delay())
+    @actor.restart()
   }
+}
+
+fn slow_wire(model: PlainModel, seed: u64, fault_chance: F64) -> Wire<SlowActor> {
+  sim.set_max_delay(0ms)
+  var rng = random.new(seed)
+  actor = Actor { model, rng: random.new(rng.next()) }
+  Wire { component: SlowActor { actor, rng, fault_chance }, patience }
 }
 
 test "a correct component passes runs that are cut off anywhere, one after another" (seed: u64) {
@@ -78,43 +61,38 @@ test "a correct component passes runs that are cut off anywhere, one after anoth
   model = random_model(edit rng)
   interrupts = rng.chance(0.5)
   var tester = Tester.new(model.built(), rng.below(1000), interrupts)
-  var line = SlowLine.new(model, rng.next(), fault_chance: 0.0)
+  var wire = slow_wire(model, rng.next(), fault_chance: 0.0)
   for _ in 0..12 {
     limit = 1ms * rng.below(20)
-    line.end = Clock.monotonic() + limit
+    wire.end = Clock.monotonic() + limit
     summary = if rng.chance(0.3) {
-      tester.run(edit line, rng.below(30), patience, limit)
+      tester.run(edit wire, rng.below(30), patience, limit)
     } else {
-      tester.run_with_restarts(edit line, rng.below(30), patience, tries: 5, time_limit: limit)
+      tester.run_with_restarts(edit wire, rng.below(30), patience, tries: 5, time_limit: limit)
     }
 
-    expect tester.history() == line.current() and tester.possible_states().has(line.actor.state)
-    expect summary.definite.all(move => line.actor.taken.has(move))
+    actor = wire.component.actor
+    expect tester.history() == wire.current.passed and tester.possible_states().has(actor.state)
+    expect summary.definite.all(move => actor.taken.has(move))
   }
 
-  state_count =
-    Set.of([0] + model.moves.flat_map(move => [move.from, move.to]) + model.excused).size
-  for session in line.sessions[..line.sessions.size - 1] {
-    responses = session.reversed().find_where(event => event is :input(_)) else session.size
-    expect responses >= if model.awaits_response(session) { state_count } else { 1 }
-  }
-
-  for session in line.sessions {
-    for at, event in session {
-      if event is :input(_) and not interrupts {
-        expect not model.awaits_response(copy session[..at])
-      }
-    }
-  }
+  expect wire.ended.all(session => session.was_heard_out(model))
+  expect interrupts or not wire.sessions().any(session => session.was_interrupted(model))
 }
 
 fn report_on(
-  edit line: SlowLine,
+  edit wire: Wire<SlowActor>,
   seed: Int,
   time_limit: Duration?,
 ) -> FailureReport<Int, Int, Int>? {
-  var tester = Tester.new(line.actor.model.built(), seed)
-  _ = tester.run_with_restarts(edit line, 60, patience, 20, time_limit) catch report {
+  var tester = Tester.new(wire.component.actor.model.built(), seed)
+  _ = tester.run_with_restarts(
+    edit wire,
+    60,
+    patience,
+    20,
+    time_limit,
+  ) catch FailureReport(report) {
     return report
   }
 
@@ -127,25 +105,27 @@ test "wherever time runs out, a violation is reported with just the tries that w
   var rng = random.new(seed)
   model = random_model(edit rng)
   for _ in 0..10 {
-    var line = SlowLine.new(model, rng.next(), fault_chance: 0.15)
+    var wire = slow_wire(model, rng.next(), fault_chance: 0.15)
     limit = 1ms * rng.below(80)
-    line.end = Clock.monotonic() + limit
-    outcome = report_on(edit line, rng.below(1000), limit)
-    failures = line.sessions.filter(session => session.has(:output(fault)))
+    wire.end = Clock.monotonic() + limit
+    outcome = report_on(edit wire, rng.below(1000), limit)
+    sessions = wire.sessions().map(session => session.passed)
+    failures = sessions.filter(session => session.has(:output(fault)))
     expect failures.is_empty() == (outcome is none)
     report = outcome else continue
     expect failures[0] == report.first.history + [:output(fault)]
     expect failures.min_by(session => session.size) == report.shortest.history + [:output(fault)]
     expect report.repeats == failures.size - 1
-    expect line.sessions.find(failures[0]) == line.sessions.size - 1 - report.tries
+    expect sessions.find(failures[0]) == sessions.size - 1 - report.tries
   }
 }
 
 test "a limit that's far off changes neither a run nor its tries" (seed: u64) {
   var rng = random.new(seed)
   model = random_model(edit rng)
-  var limited = SlowLine.new(model, rng.next(), fault_chance: 0.03), unlimited = copy limited
+  var limited = slow_wire(model, rng.next(), fault_chance: 0.03), unlimited = copy limited
   limit = each(1h, Duration.from_seconds(Int.max_value()))
   expect report_on(edit limited, 0, limit) == report_on(edit unlimited, 0, none)
-  expect limited.sessions == unlimited.sessions and limited.rng.next() == unlimited.rng.next()
+  expect limited.sessions() == unlimited.sessions()
+  expect limited.component.rng.next() == unlimited.component.rng.next()
 }

@@ -1,7 +1,8 @@
 import livespec { Component, Model, Tester, Violation }
 import random
 import ./helpers/actor { Actor }
-import ./helpers/plain { History, Move, PlainModel, random_model }
+import ./helpers/plain { Move, PlainModel, random_model }
+import ./helpers/wire { Disconnected, Wire, wired_actor }
 
 test "a correct component passes, and its coverage brackets what it really did" (seed: u64) {
   var rng = random.new(seed)
@@ -21,7 +22,6 @@ test "a correct component passes, and its coverage brackets what it really did" 
 }
 
 type Fault = no_fault | hangs | miscounts | stutters | disconnects
-data Disconnected {}
 
 // Counts its inputs of 1 up to 20, and starts over. An input of 0 asks for the count, and clears
 // it. Each fault only shows at 20.
@@ -147,46 +147,16 @@ test "a response may take all of the patience, and no more" {
   expect tester.run(edit too_slow, 20, 2s) fails Violation { observed: :silence, .. }
 }
 
-// A connection to an Actor that notes what really passed, and fails one of its calls.
-type Wire { actor: Actor, failing_call: Int, calls: Int = 0, passed: History = [] }
-
-const wire_patience = 3s
-
-fn Wire.begin_call(edit self) {
-  @calls += 1
-  if @calls == @failing_call { fail Disconnected {} }
-}
-
-Wire is Component<Int, Int> {
-  fn send(edit self, input: Int) fails Disconnected {
-    @begin_call()
-    @actor.send(input)
-    @passed.push(:input(input))
-  }
-
-  fn receive(edit self, patience: Duration) -> Int? fails Disconnected {
-    @begin_call()
-    reply = @actor.receive(patience)
-    if reply is some(output) {
-      @passed.push(:output(output))
-    } else if patience == wire_patience {
-      @passed.push(:silence)
-    }
-
-    reply
-  }
-}
-
 test "a run ends when the connection fails, with just what passed in its history" (seed: u64) {
   var rng = random.new(seed)
   model = random_model(edit rng)
   for failing_call in 1..=12 {
     var tester = Tester.new(model.built(), rng.below(1000), interrupts: rng.chance(0.5))
-    var wire = Wire { actor: Actor { model, rng: random.new(rng.next()) }, failing_call }
+    var wire = Wire { ..wired_actor(model, random.new(rng.next())), failing_call }
     var has_failed = false
-    _ = tester.run(edit wire, 8, wire_patience) catch Disconnected(_) { has_failed = true }
+    _ = tester.run(edit wire, 8, wire.patience) catch Disconnected(_) { has_failed = true }
     expect has_failed == (wire.calls == failing_call) and wire.calls <= failing_call
-    expect tester.history() == wire.passed
+    expect tester.history() == wire.current.passed
   }
 }
 
@@ -197,9 +167,9 @@ test "after its steps, a run listens just while a response is awaited, up to its
   model = random_model(edit rng)
   for steps in 0..8 {
     var tester = Tester.new(model.built(), rng.below(1000), interrupts: rng.chance(0.5))
-    var wire = Wire { actor: Actor { model, rng: random.new(rng.next()) }, failing_call: 0 }
-    _ = tester.run(edit wire, steps, wire_patience)
-    passed = wire.passed
+    var wire = wired_actor(model, random.new(rng.next()))
+    _ = tester.run(edit wire, steps, wire.patience)
+    passed = wire.current.passed
     expect tester.history() == passed and passed.size <= 2 * steps
     expect passed.size == 2 * steps or not model.awaits_response(passed)
     for at in steps..passed.size {
@@ -214,8 +184,8 @@ test "a failure to listen isn't a silence, and an input that wasn't sent isn't r
   // Two steps make three calls: a look for a waiting output, a send, and the last listen.
   var tester = Tester.new(model.built())
   tester.record_silence()
-  var wire = Wire { actor: Actor { model, rng: random.new(0) }, failing_call: each(1..=3) }
-  expect tester.run(edit wire, 2, wire_patience) fails Disconnected {}
+  var wire = Wire { ..wired_actor(model, random.new(0)), failing_call: each(1..=3) }
+  expect tester.run(edit wire, 2, wire.patience) fails Disconnected {}
   expect wire.calls == wire.failing_call
   expect tester.history() == if wire.calls == 3 { [:silence, :input(0)] } else { [:silence] }
 }

@@ -2,41 +2,8 @@
 
 import livespec { Component, Restartable, Tester }
 import random
-import ./helpers/actor { Actor }
 import ./helpers/plain { History, Move, PlainModel, random_model }
-
-const patience = 3s
-
-// A connection to an Actor that keeps what passed, and how often it was listened to at the end.
-type Line { actor: Actor, current: Session = Session {}, ended: List<Session> = [] }
-data Session { passed: History = [], listens_since_input: Int = 0 }
-
-Line is Component<Int, Int> {
-  fn send(edit self, input: Int) {
-    @actor.send(input)
-    @current.passed.push(:input(input))
-    @current.listens_since_input = 0
-  }
-
-  fn receive(edit self, wait: Duration) -> Int? {
-    reply = @actor.receive(wait)
-    if wait == patience { @current.listens_since_input += 1 }
-    if reply is some(output) {
-      @current.passed.push(:output(output))
-    } else if wait == patience {
-      @current.passed.push(:silence)
-    }
-
-    reply
-  }
-}
-
-Line is Restartable<Int, Int> {
-  fn restart(edit self) {
-    @actor.state = 0
-    @ended.push(replace(edit @current, Session {}))
-  }
-}
+import ./helpers/wire { Session, wired_actor }
 
 fn may_send(model: PlainModel, history: History) -> Bool {
   states = model.states(history)
@@ -53,14 +20,6 @@ fn can_only_wait(model: PlainModel, history: History) -> Bool {
   not may_send(model, history) and not model.states(history).all(state => model.owes(state))
 }
 
-// It didn't end straight after an input, or too soon for a missing response to show.
-fn was_heard_out(model: PlainModel, session: Session) -> Bool {
-  state_count =
-    Set.of([0] + model.moves.flat_map(move => [move.from, move.to]) + model.excused).size
-  session.passed.last() is some(:output(_) | :silence)
-    and (not model.awaits_response(session.passed) or session.listens_since_input >= state_count)
-}
-
 fn is_definite(model: PlainModel, sessions: [Session], move: Move) -> Bool {
   sessions.any(session => model.endings(session.passed, move).all(ending => ending.has_used))
 }
@@ -71,35 +30,29 @@ test "a correct component passes, and is only restarted when the rules allow" (s
   interrupts = rng.chance(0.5)
   steps = rng.below(80)
   var tester = Tester.new(model.built(), rng.below(1000), interrupts)
-  var line = Line { actor: Actor { model, rng: random.new(rng.next()) } }
-  summary = tester.run_with_restarts(edit line, steps, patience, tries: 5)
+  var wire = wired_actor(model, random.new(rng.next()))
+  summary = tester.run_with_restarts(edit wire, steps, wire.patience, tries: 5)
 
-  for at, session in line.ended {
-    expect was_heard_out(model, session)
+  for at, session in wire.ended {
+    expect session.was_heard_out(model)
     expect is_dead_end(model, session.passed)
       or (can_only_wait(model, session.passed)
         and model.moves.any(move => move.action is :input(_)))
-      or not model.moves.all(move => is_definite(model, line.ended[..at + 1], move))
+      or not model.moves.all(move => is_definite(model, wire.ended[..at + 1], move))
   }
 
-  sessions = line.ended + [line.current]
+  sessions = wire.sessions()
   expect summary.definite == model.moves.filter(move => is_definite(model, sessions, move))
-  expect tester.history() == line.current.passed
-  for session in sessions {
-    for at, event in session.passed {
-      if event is :input(_) and not interrupts {
-        expect not model.awaits_response(copy session.passed[..at])
-      }
-    }
-  }
+  expect tester.history() == wire.current.passed
+  expect interrupts or not sessions.any(session => session.was_interrupted(model))
 
-  taken = sessions.sum(session => session.passed.size) + line.ended.size
+  taken = sessions.sum(session => session.passed.size) + wire.ended.size
   if is_dead_end(model, []) {
     // It stops after one silence, unless the next step is its last, which always listens.
     expect taken == if steps == 2 { 2 } else { min(steps, 1) }
   } else {
     expect steps <= taken <= 2 * steps
-    expect taken == 2 * steps or not model.awaits_response(line.current.passed)
+    expect taken == 2 * steps or not model.awaits_response(wire.current.passed)
   }
 }
 
@@ -145,13 +98,13 @@ test "it covers whatever a few short random sessions do, though the component ne
           and rng.choice(walker.shadow.permitted_inputs()) is some(input) {
         walker.send(input)
       } else {
-        _ = walker.receive(patience)
+        _ = walker.receive(3s)
       }
     }
 
     var tester = Tester.new(model.built(), seed, interrupts)
     var bore = Bore { shadow: Tester.new(model.built()) }
-    covered = tester.run_with_restarts(edit bore, 2000, patience, tries: 0).definite
+    covered = tester.run_with_restarts(edit bore, 2000, 3s, tries: 0).definite
     missed = walker.shadow.summary().definite.filter(move => not covered.has(move))
     expect (seed, missed) == (seed, [])
   }
@@ -175,38 +128,38 @@ test "however short the runs are, restarts keep coming while anything is left to
   model = random_model(edit rng)
   steps = each(1..=3)
   var tester = Tester.new(model.built(), rng.below(1000), interrupts: rng.chance(0.5))
-  var line = Line { actor: Actor { model, rng } }
+  var wire = wired_actor(model, rng)
   for _ in 0..2 {
-    restarts = line.ended.size
+    restarts = wire.ended.size
     for _ in 0..200 {
-      _ = tester.run_with_restarts(edit line, steps, patience, tries: 0)
+      _ = tester.run_with_restarts(edit wire, steps, wire.patience, tries: 0)
     }
 
     covered = tester.summary().definite
-    expect line.ended.size > restarts or covered == reachable_moves(model) or is_dead_end(model, [])
+    expect wire.ended.size > restarts or covered == reachable_moves(model) or is_dead_end(model, [])
   }
 
-  expect line.ended.all(session => was_heard_out(model, session))
+  expect wire.ended.all(session => session.was_heard_out(model))
 }
 
 test "a restart waits for all its listens, whatever is done between the runs" (seed: u64) {
   var rng = random.new(seed)
   model = random_model(edit rng)
   var tester = Tester.new(model.built(), rng.below(1000))
-  var line = Line { actor: Actor { model, rng: random.new(rng.next()) } }
+  var wire = wired_actor(model, random.new(rng.next()))
   for _ in 0..100 {
-    _ = tester.run_with_restarts(edit line, rng.between(1, 3), patience, tries: 0)
+    _ = tester.run_with_restarts(edit wire, rng.between(1, 3), wire.patience, tries: 0)
     if rng.chance(0.2) and rng.choice(tester.permitted_inputs()) is some(input) {
-      line.send(input)
+      wire.send(input)
       tester.record_input(input)
     } else if rng.chance(0.1) {
-      _ = tester.run(edit line, 2, patience)
+      _ = tester.run(edit wire, 2, wire.patience)
     } else if rng.chance(0.05) {
-      line.actor.restart()
-      line.current = Session {}
+      wire.component.restart()
+      wire.current = Session {}
       tester.record_restart()
     }
   }
 
-  expect line.ended.all(session => was_heard_out(model, session))
+  expect wire.ended.all(session => session.was_heard_out(model))
 }

@@ -39,6 +39,11 @@ pub fn PlainModel.built(self) -> Model<Int, Int, Int> {
   model
 }
 
+// The built model only has the start, and the states that a move or an excuse names.
+pub fn PlainModel.count_named_states(self) -> Int {
+  Set.of([0] + @moves.flat_map(move => [move.from, move.to]) + @excused).size
+}
+
 pub fn PlainModel.owes(self, state: Int, passed: List<Int> = []) -> Bool {
   if @excused.has(state) or passed.has(state) { return false }
   @moves.any(
