@@ -2,6 +2,7 @@
 
 import livespec { FailureReport, Tester, Transition, Violation }
 import random
+import ./helpers/dial { custom_dial, dial_model }
 import ./helpers/kind { Kind }
 import ./helpers/server { Protocol, Server, add_request, getting, mail_model }
 import ./helpers/timed { Timed }
@@ -9,13 +10,6 @@ import ./helpers/timed { Timed }
 fn ticker() -> Protocol {
   var model = Protocol.new("on")
   model.output("on", "tick", "on")
-  model
-}
-
-fn store() -> Protocol {
-  var model = Protocol.new("idle")
-  model.input("idle", "get", "asked")
-  model.output("asked", "ok", "idle")
   model
 }
 
@@ -67,8 +61,8 @@ test "no try begins once time is up" {
 
 test "a send that's under way is recorded, and the next run hears its response" {
   kind = each(Kind.all)
-  var tester = Tester.new(store(), each(0..20))
-  var timed = Timed { ..Timed.new(Server.new(store())), send_time: 100ms }
+  var tester = Tester.new(getting(["ok"]), each(0..20))
+  var timed = Timed { ..Timed.new(Server.new(getting(["ok"]))), send_time: 100ms }
   _ = kind.run(edit tester, edit timed, 1000, 10ms, time_limit: 950ms)
   history = tester.history()
   expect timed.elapsed() == 1s and timed.was_kept_to(950ms)
@@ -80,30 +74,29 @@ test "a send that's under way is recorded, and the next run hears its response" 
 }
 
 test "with no time at all, a run makes no call" {
-  var tester = Tester.new(store(), each(0..20)), timed = Timed.new(Server.new(store()))
+  var tester = Tester.new(getting(["ok"]), each(0..20))
+  var timed = Timed.new(Server.new(getting(["ok"])))
   summary = each(Kind.all).run(edit tester, edit timed, 1000, 1s, time_limit: each(0s, -1s))
   expect timed.calls.is_empty() and summary.untested.size == 2
 }
 
-// It stays in "asked", and each receive takes all the time that it's given.
+// It never replies, and each receive takes all the time that it's given.
 fn mute_store() -> Timed {
-  var model = Protocol.new("idle")
-  model.input("idle", "get", "asked")
-  Timed { ..Timed.new(Server.new(model)), waits_in_full: true }
+  Timed { ..Timed.new(Server.new(getting([]))), waits_in_full: true }
 }
 
 test "a missing response still fails a run that has the time" {
-  var tester = Tester.new(store(), each(0..20)), timed = mute_store()
+  var tester = Tester.new(getting(["ok"]), each(0..20)), timed = mute_store()
   expect each(Kind.all).run(edit tester, edit timed, 100, 1s, time_limit: 60s) fails Violation {
     observed: :silence,
-    states: ["asked"],
+    states: ["idle.get"],
     ..,
   }
 }
 
 test "a wait that's cut short isn't a silence, but one that just fits is" {
   kind = each(Kind.all)
-  var tester = Tester.new(store())
+  var tester = Tester.new(getting(["ok"]))
   var timed = Timed { ..mute_store(), waits_in_full: each(true, false) }
   timed.server.send("get")
   tester.record_input("get")
@@ -138,7 +131,7 @@ test "the tries share the limit, and a restart that's under way is recorded" {
 }
 
 test "a try's wait that's cut short isn't a repeat of a missing response" {
-  var tester = Tester.new(store()), timed = mute_store()
+  var tester = Tester.new(getting(["ok"])), timed = mute_store()
   timed.server.send("get")
   tester.record_input("get")
   expect tester.run_with_restarts(
@@ -180,31 +173,26 @@ fn quick_server(model: Protocol) -> Timed {
 
 test "a limit that's shorter than the patience isn't spent on listening to a quiet store" {
   // The model may allow news at any time, or a second response, but this store gives neither.
-  var model = store()
+  var model = getting(["ok"])
   if each(false, true) {
     model.allow_silence("idle")
     model.output("idle", "news", "idle")
   }
 
   if each(false, true) {
-    model.output("asked", "ok", "notifying")
-    model.input("notifying", "get", "asked")
+    model.output("idle.get", "ok", "notifying")
+    model.input("notifying", "get", "idle.get")
     model.output("notifying", "logged", "idle")
   }
 
-  var tester = Tester.new(model, each(0..20)), timed = quick_server(store())
+  var tester = Tester.new(model, each(0..20)), timed = quick_server(getting(["ok"]))
   _ = each(Kind.all).run(edit tester, edit timed, 1000, 2s, time_limit: 1s)
   expect timed.elapsed() == 1s and timed.was_kept_to(1s)
   expect tester.history().count(event => event == :output("ok")) == 100
 }
 
 test "a hurried run gets to a distant state, and a later one listens where it didn't" {
-  var model = Protocol.new("0")
-  for at in 0..20 {
-    add_request(edit model, "{at}", "next", ["ok {(at + 1) % 20}"])
-    add_request(edit model, "{at}", "clear", ["ok 0"])
-  }
-
+  model = dial_model(20, ["ok"])
   var tester = Tester.new(model, each(0..20)), timed = quick_server(model)
   expect tester.run(edit timed, 5000, 1m, time_limit: 20s).definite.size == 80
   expect not tester.history().has(:silence)
@@ -364,14 +352,9 @@ test "a hurried run goes on listening to an optional output that comes again and
 
 test "a hurried run doesn't wait for news when a reply leads to another state that's as good" {
   // The server's replies lead to either of two rows of states.
-  var real = Protocol.new("a0")
-  for at in 0..30 {
-    next = (at + 1) % 30
-    for row in ["a", "b"] {
-      add_request(edit real, "{row}{at}", "next", ["left a{next}", "right b{next}"])
-      add_request(edit real, "{row}{at}", "clear", ["ok a0"])
-    }
-  }
+  real = custom_dial(30, ["a", "b"], turn => {
+    if turn.input == "next" { ["left a{turn.to}", "right b{turn.to}"] } else { ["ok a0"] }
+  })
 
   var model = copy real
   for move in real.transitions().filter(move => move.action is :input(_)) {
@@ -388,16 +371,15 @@ test "a hurried run doesn't wait for news when a reply leads to another state th
 
 test "a hurried run gets to a distant state, whether or not an optional output lets it restart" {
   is_hidden = each(false, true)
-  var real = Protocol.new("0"), model = Protocol.new("0")
+  real = custom_dial(20, [""], turn => [if turn.at == 19 { "error" } else { "ok {turn.to}" }])
+  var model = dial_model(20, ["ok"])
   for at in 0..20 {
-    for (input, to) in [("next", (at + 1) % 20), ("clear", 0)] {
-      add_request(edit real, "{at}", input, [if at == 19 { "error" } else { "ok {to}" }])
-      add_request(edit model, "{at}", input, ["ok {to}"])
-      if is_hidden { model.input("{at} with news", input, "{at}.{input}") }
+    model.allow_silence("{at}")
+    if is_hidden {
+      model.hidden("{at}", "{at} with news")
+      for input in ["next", "clear"] { model.input("{at} with news", input, "{at}.{input}") }
     }
 
-    model.allow_silence("{at}")
-    if is_hidden { model.hidden("{at}", "{at} with news") }
     model.output(if is_hidden { "{at} with news" } else { "{at}" }, "news", "{at}")
   }
 

@@ -3,21 +3,9 @@
 import livespec { Component, Restartable, Tester, Violation }
 import random
 import ./helpers/actor { Actor }
+import ./helpers/dial { dial_model }
 import ./helpers/kind { Kind }
 import ./helpers/plain { Move, PlainModel }
-import ./helpers/server { Protocol, add_request }
-
-// In each state, "next" leads to the next one and "clear" to the first, with any of these replies.
-fn dial_model(size: Int, replies: [Str]) -> Protocol {
-  var model = Protocol.new("0")
-  for at in 0..size {
-    for (input, to) in [("next", (at + 1) % size), ("clear", 0)] {
-      for reply in replies { add_request(edit model, "{at}", input, ["{reply} {to}"]) }
-    }
-  }
-
-  model
-}
 
 // Picks its replies at random, and only gives them to a receive that waits.
 data Dial {
