@@ -2,7 +2,7 @@
 
 import livespec { Component, Restartable }
 import sim
-import ./server { RestartFailed, Server }
+import ./server { Protocol, RestartFailed, Server }
 
 pub type Request = send(Text) | receive(Duration) | restart
 
@@ -62,4 +62,20 @@ pub Timed is Restartable<Text, Text> {
     spend(@restart_time)
     @server.restart()
   }
+}
+
+pub fn ticker() -> Protocol {
+  var model = Protocol.new("on")
+  model.output("on", "tick", "on")
+  model
+}
+
+// Says "tick" nine times, and then "boom". Each takes 100 ms.
+pub fn time_bomb() -> Timed {
+  var model = Protocol.new("0")
+  for at in 0..10 {
+    model.output("{at}", if at < 9 { "tick" } else { "boom" }, "{at + 1}")
+  }
+
+  Timed { ..Timed.new(Server.new(model)), reply_time: 100ms }
 }

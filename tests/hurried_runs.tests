@@ -1,170 +1,12 @@
-// What either kind of run does with a time limit.
+// A run with less than the patience left is hurried. It still tests a component that answers
+// quickly, and still restarts it.
 
-import livespec { FailureReport, Tester, Transition, Violation }
+import livespec { Tester, Transition, Violation }
 import random
 import ./helpers/dial { custom_dial, dial_model }
 import ./helpers/kind { Kind }
 import ./helpers/server { Protocol, Server, add_request, getting, mail_model }
-import ./helpers/timed { Timed }
-
-fn ticker() -> Protocol {
-  var model = Protocol.new("on")
-  model.output("on", "tick", "on")
-  model
-}
-
-// Says "tick" nine times, and then "boom". Each takes 100 ms.
-fn time_bomb() -> Timed {
-  var model = Protocol.new("0")
-  for at in 0..10 {
-    model.output("{at}", if at < 9 { "tick" } else { "boom" }, "{at + 1}")
-  }
-
-  Timed { ..Timed.new(Server.new(model)), reply_time: 100ms }
-}
-
-test "a run passes at its limit, or sooner if its steps run out" {
-  (steps, ticks) = each((1000, 10), (3, 6))
-  var tester = Tester.new(ticker(), each(0..20))
-  var timed = Timed { ..Timed.new(Server.new(ticker())), reply_time: 100ms }
-  summary = each(Kind.all).run(edit tester, edit timed, steps, 2s, time_limit: 1s)
-  expect timed.elapsed() == 100ms * ticks and timed.was_kept_to(1s)
-  expect tester.history() == List.filled(ticks, :output("tick")) and summary.definite.size == 1
-}
-
-test "the listens after a run's steps end at the limit too" {
-  var tester = Tester.new(ticker())
-  var timed = Timed { ..Timed.new(Server.new(ticker())), reply_time: 100ms }
-  _ = each(Kind.all).run(edit tester, edit timed, each(8, 10), 2s, time_limit: 1s)
-  expect timed.elapsed() == 1s and timed.was_kept_to(1s) and tester.history().size == 10
-}
-
-test "an output that comes just as time is up is judged" {
-  var tester = Tester.new(ticker(), each(0..20)), timed = time_bomb()
-  expect each(Kind.all).run(edit tester, edit timed, 1000, 2s, time_limit: 1s) fails Violation {
-    observed: :output("boom"),
-    ..,
-  }
-
-  expect tester.history() == List.filled(9, :output("tick"))
-}
-
-test "no try begins once time is up" {
-  var tester = Tester.new(ticker(), each(0..20)), timed = time_bomb(), line = ""
-  _ = tester.run_with_restarts(edit timed, 1000, 2s, tries: 5, time_limit: 1s) catch problem {
-    line = "{problem}"
-  }
-
-  expect line.starts_with("unexpected output boom;") and timed.server.restarts() == 0
-  expect line.ends_with("events at first: 9; tries: 0; repeats: 0")
-}
-
-test "a send that's under way is recorded, and the next run hears its response" {
-  kind = each(Kind.all)
-  var tester = Tester.new(getting(["ok"]), each(0..20))
-  var timed = Timed { ..Timed.new(Server.new(getting(["ok"]))), send_time: 100ms }
-  _ = kind.run(edit tester, edit timed, 1000, 10ms, time_limit: 950ms)
-  history = tester.history()
-  expect timed.elapsed() == 1s and timed.was_kept_to(950ms)
-  expect history.count(event => event == :input("get")) == 10 and history.last() == :input("get")
-  expect history.count(event => event == :output("ok")) == 9
-
-  _ = kind.run(edit tester, edit timed, 1, 10ms, time_limit: none)
-  expect tester.history() == history + [:output("ok")]
-}
-
-test "with no time at all, a run makes no call" {
-  var tester = Tester.new(getting(["ok"]), each(0..20))
-  var timed = Timed.new(Server.new(getting(["ok"])))
-  summary = each(Kind.all).run(edit tester, edit timed, 1000, 1s, time_limit: each(0s, -1s))
-  expect timed.calls.is_empty() and summary.untested.size == 2
-}
-
-// It never replies, and each receive takes all the time that it's given.
-fn mute_store() -> Timed {
-  Timed { ..Timed.new(Server.new(getting([]))), waits_in_full: true }
-}
-
-test "a missing response still fails a run that has the time" {
-  var tester = Tester.new(getting(["ok"]), each(0..20)), timed = mute_store()
-  expect each(Kind.all).run(edit tester, edit timed, 100, 1s, time_limit: 60s) fails Violation {
-    observed: :silence,
-    states: ["idle.get"],
-    ..,
-  }
-}
-
-test "a wait that's cut short isn't a silence, but one that just fits is" {
-  kind = each(Kind.all)
-  var tester = Tester.new(getting(["ok"]))
-  var timed = Timed { ..mute_store(), waits_in_full: each(true, false) }
-  timed.server.send("get")
-  tester.record_input("get")
-  _ = kind.run(edit tester, edit timed, 100, 1s, time_limit: 1s - 1us)
-  expect tester.history() == [:input("get")]
-  expect timed.calls.map(call => call.request) == [:receive(1s - 1us)]
-  expect kind.run(edit tester, edit timed, 100, 1s, time_limit: 1s) fails Violation {
-    observed: :silence,
-    ..,
-  }
-}
-
-test "the tries share the limit, and a restart that's under way is recorded" {
-  model = getting(["ok"])
-  var tester = Tester.new(model, each(0..20))
-  var timed = Timed { ..Timed.new(Server.new(model, :fails_get(5))), restart_time: 1s }
-  expect tester.run_with_restarts(
-    edit timed,
-    1000,
-    10ms,
-    tries: 1000,
-    time_limit: 2.5s,
-  ) fails FailureReport {
-    shortest: Violation { observed: :output("error"), .. },
-    tries: 3,
-    repeats: 1..=2,
-    ..,
-  }
-
-  expect timed.elapsed() == 3s and tester.history().is_empty()
-  expect timed.calls.last()?.request == :restart and timed.server.restarts() == 3
-}
-
-test "a try's wait that's cut short isn't a repeat of a missing response" {
-  var tester = Tester.new(getting(["ok"])), timed = mute_store()
-  timed.server.send("get")
-  tester.record_input("get")
-  expect tester.run_with_restarts(
-    edit timed,
-    100,
-    1s,
-    tries: 5,
-    time_limit: 1.5s,
-  ) fails FailureReport { tries: 1, repeats: 0, .. }
-  expect timed.elapsed() == 1.5s
-}
-
-fn mail_server() -> Timed {
-  Timed { ..Timed.new(Server.new(mail_model(may_close: true))), waits_in_full: true }
-}
-
-test "a restarting run spends its whole limit on a mail server's silences" {
-  var tester = Tester.new(mail_model(may_close: true), each(0..20)), timed = mail_server()
-  _ = tester.run_with_restarts(edit timed, 1_000_000, 2s, tries: 0, time_limit: 60s)
-  sessions = timed.server.earlier + [timed.server.session]
-  expect timed.elapsed() == 60s and timed.was_kept_to(60s)
-  expect sessions.sum(session => session.count(event => event is :silence)) == 30
-}
-
-test "a limit that's far off changes nothing" {
-  kind = each(Kind.all)
-  var tester = Tester.new(mail_model(may_close: true), each(0..20)), twin = copy tester
-  var limited = mail_server()
-  summary = kind.run(edit tester, edit limited, 5000, 2s, time_limit: 24h)
-  var unlimited = mail_server()
-  expect kind.run(edit twin, edit unlimited, 5000, 2s, time_limit: none) == summary
-  expect limited.calls == unlimited.calls and (kind is :plain or summary.definite.size == 59)
-}
+import ./helpers/timed { Timed, ticker, time_bomb }
 
 // Each reply takes 10 ms, and a receive that finds nothing takes all the time that it's given.
 fn quick_server(model: Protocol) -> Timed {
