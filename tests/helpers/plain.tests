@@ -68,6 +68,17 @@ pub fn PlainModel.takes(self, state: Int, input: Int, passed: List<Int> = []) ->
   moves.any(move => move.action is :hidden and @takes(move.to, input, passed + [state]))
 }
 
+pub fn PlainModel.may_send(self, history: History) -> Bool {
+  states = @states(history)
+  [0, 1].any(input => states.all(state => @takes(state, input)))
+}
+
+pub fn PlainModel.is_dead_end(self, history: History) -> Bool {
+  states = @states(history)
+  not @may_send(history)
+    and not @moves.any(move => states.has(move.from) and move.action is :output(_))
+}
+
 // How an explanation ends: its state, and whether it has used the move that was asked about.
 pub data Ending { state: Int, has_used: Bool }
 

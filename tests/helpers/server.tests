@@ -24,6 +24,13 @@ pub fn getting(replies: [Str]) -> Protocol {
   model
 }
 
+// Each of these inputs leads from the start to the same state, and nothing leads back.
+pub fn one_way(inputs: [Str], to: Str) -> Protocol {
+  var model = Protocol.new("new")
+  for input in inputs { model.input("new", input, to) }
+  model
+}
+
 pub fn mail_model(may_close: Bool) -> Protocol {
   var model = Protocol.new("greet")
   model.output("greet", "220", "new")

@@ -2,9 +2,9 @@
 
 import livespec { Component, Restartable, Tester, Violation }
 import random
-import ./helpers/kind { Kind }
-import ./helpers/plain { Move, PlainModel }
-import ./helpers/server { Protocol, add_request }
+import ../helpers/kind { Kind }
+import ../helpers/plain { Move, PlainModel }
+import ../helpers/server { Protocol, add_request }
 
 fn door_model() -> Protocol {
   var model = Protocol.new("on")
