@@ -72,11 +72,12 @@ test "a hurried run doesn't drop a stray output that's waiting when it restarts"
   expect timed.server.restarts() == 0
 }
 
-// The first request picks how the session goes, and nothing leads back.
-fn picker(reply_to_c: Str) -> Protocol {
+// The first request picks how the session goes, and nothing leads back. It only takes "c" if it's
+// given a reply to that.
+fn picker(reply_to_c: Str? = none) -> Protocol {
   var model = Protocol.new("new")
   for input in ["a", "b"] { add_request(edit model, "new", input, ["ok on"]) }
-  add_request(edit model, "new", "c", ["{reply_to_c} on"])
+  if reply_to_c is some(reply) { add_request(edit model, "new", "c", ["{reply} on"]) }
   add_request(edit model, "on", "ping", ["pong"])
   model
 }
@@ -103,6 +104,29 @@ test "a hurried run covers all but an optional output that never comes" {
   var tester = Tester.new(with_news(picker("ok")), each(0..20)), timed = quick_server(picker("ok"))
   summary = Kind.restarting.run(edit tester, edit timed, 1_000_000, 1m, time_limit: 30s)
   expect summary.definite.size == 8 and timed.was_kept_to(30s)
+}
+
+test "a hurried run can't restart while a hidden move may have made news due" {
+  var model = picker()
+  model.allow_silence("on")
+  model.hidden("on", "due")
+  model.input("due", "ping", "on.ping")
+  model.output("due", "news", "on")
+
+  var tester = Tester.new(model, each(0..20)), timed = quick_server(picker())
+  timed.server.is_distant = true
+  _ = Kind.restarting.run(edit tester, edit timed, 1_000_000, 60s, time_limit: 30s)
+  session = timed.server.session
+  expect session.count(event => event is :input("a" | "b")) == 1 and timed.server.restarts() == 0
+  expect session.count(event => event is :output("pong")) == 2999
+}
+
+test "a hurried run restarts if the quiet state has the news itself" {
+  var tester = Tester.new(with_news(picker()), each(0..20))
+  var timed = quick_server(picker())
+  timed.server.is_distant = true
+  summary = Kind.restarting.run(edit tester, edit timed, 1_000_000, 60s, time_limit: 30s)
+  expect summary.definite.size == 6 and timed.server.restarts() > 0
 }
 
 const service_size = 8

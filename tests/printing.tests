@@ -13,6 +13,17 @@ test "a stray line ending can be seen in a violation, which holds it as it was g
     == `unexpected output 250 OK\r\n; allowed: output 250 OK; possible states: asked; history: none`
 }
 
+data Reply { text: Text }
+
+test "a record is first printed in Stet's own way" {
+  var model = Model<Text, Text, Reply>.new("asked"), report = ""
+  model.output("asked", Reply { text: "ok" }, "idle")
+  var tester = Tester.new(model, each(0..20))
+  tester.record_output(Reply { text: "ok\r\n" }) catch violation { report = "{violation}" }
+  expect report
+    == `unexpected output Reply { text: "ok\x0d\n" }; allowed: output Reply { text: "ok" }; possible states: asked; history: none`
+}
+
 // A piece of a value, and how a report shows it.
 table Piece       | raw: Str | shown: Str {
   line_feed       | "\n"     | `\n`

@@ -76,6 +76,8 @@ pub data Server {
   fault: Fault,
   rng: random.Rng? = none,
   can_restart: Bool = true,
+  // It only gives an output to a receive that waits.
+  is_distant: Bool = false,
   recipients: Int = 0,
   session: Session = [],
   earlier: List<Session> = [],
@@ -84,6 +86,10 @@ pub data Server {
 pub fn Server.new(model: Protocol, fault: Fault = :no_fault) -> Server {
   moves = model.transitions()
   Server { moves, state: moves.first()?.from else "", fault }
+}
+
+pub fn distant_server(model: Protocol) -> Server {
+  Server { ..Server.new(model), is_distant: true }
 }
 
 pub fn Server.restarts(self) -> Size { @earlier.size }
@@ -124,6 +130,7 @@ pub Server is Component<Text, Text> {
   }
 
   fn receive(edit self, patience: Duration) -> Text? {
+    if @is_distant and patience == 0s { return none }
     reply = @reply()
     if reply is some(output) {
       @session.push(:output(output))

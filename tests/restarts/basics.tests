@@ -3,8 +3,10 @@
 
 import livespec { Tester }
 import random
+import ../helpers/kind { Kind }
 import ../helpers/plain { History, Move, PlainModel, random_model }
-import ../helpers/server { Protocol, RestartFailed, Server, mail_model }
+import ../helpers/server { Protocol, RestartFailed, Server, distant_server, mail_model }
+import ../helpers/timed { Timed }
 import ../helpers/wire { Session, wired_actor }
 
 test "a mail server that never varies leaves just its other replies untested" {
@@ -41,6 +43,26 @@ test "it goes on from where the tester stands" {
   tester.record_input("quit")
   _ = tester.run_with_restarts(edit server, 3, 1s, tries: 0)
   expect server.earlier == [[:input("quit"), :silence]] and server.session == [:silence]
+}
+
+test "a run of one step restarts if that's due, where a plain run listens" {
+  var model = Protocol.new("on")
+  model.input("on", "quit", "closed")
+  var tester = Tester.new(model, each(0..20)), timed = Timed.new(distant_server(model))
+  timed.server.send("quit")
+  tester.record_input("quit")
+  tester.record_silence()
+
+  kind = each(Kind.all)
+  _ = kind.run(edit tester, edit timed, 1, 2s)
+  requests = timed.calls.map(call => call.request)
+  match kind {
+    :restarting => expect requests == [:restart] and tester.history().is_empty()
+    :plain => {
+      expect requests == [:receive(2s)]
+      expect tester.history() == [:input("quit"), :silence, :silence]
+    }
+  }
 }
 
 fn can_only_wait(model: PlainModel, history: History) -> Bool {

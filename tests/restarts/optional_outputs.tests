@@ -1,10 +1,10 @@
 // A restarting run that may send nothing doesn't listen for ever, but it sometimes does for long.
 
-import livespec { Component, Restartable, Tester, Violation }
+import livespec { Component, Event, Restartable, Tester, Violation }
 import random
 import ../helpers/kind { Kind }
 import ../helpers/plain { Move, PlainModel }
-import ../helpers/server { Protocol, add_request }
+import ../helpers/server { Protocol, Session, add_request, distant_server, one_way }
 
 fn door_model() -> Protocol {
   var model = Protocol.new("on")
@@ -77,6 +77,55 @@ test "an output that comes long after a quit still shows" {
     states: ["closing"],
     ..,
   }
+}
+
+fn followed_by(first: Event<Text, Text>, count: Size, event: Event<Text, Text>) -> Session {
+  [first] + List.filled(count, event)
+}
+
+test "the waits for a goodbye last for 1, 2, 1, 4, 1, 2, 1 and 8 silences" {
+  var model = Protocol.new("on")
+  model.input("on", "quit", "closing")
+  var server = distant_server(model)
+  model.allow_silence("closing")
+  model.output("closing", "bye", "closed")
+
+  var tester = Tester.new(model, each(0..20))
+  server.send("quit")
+  tester.record_input("quit")
+  tester.record_output("bye")
+  _ = Kind.restarting.run(edit tester, edit server, 200, 2s)
+
+  // The session that was begun by hand comes first, and a later one may listen before its quit.
+  endings = server.earlier[1..9].map(
+    session => copy session[(session.find(:input("quit")) else panic("it never quit"))..]
+  )
+
+  expect endings
+    == [1, 2, 1, 4, 1, 2, 1, 8].map(count => followed_by(:input("quit"), count, :silence))
+}
+
+test "it doesn't restart if the model has no input to send again" {
+  var model = Protocol.new("on"), real = Protocol.new("on")
+  model.allow_silence("on")
+  model.output("on", "news", "on")
+  real.output("on", "news", "quiet")
+
+  var tester = Tester.new(model, each(0..20)), server = distant_server(real)
+  expect Kind.restarting.run(edit tester, edit server, 100, 2s).definite.size == 1
+  expect server.session == followed_by(:output("news"), 99, :silence) and server.restarts() == 0
+}
+
+test "once everything is covered, it doesn't restart while a response is sure to come" {
+  var model = one_way(["watch"], "on")
+  model.output("on", "tick", "on")
+
+  var tester = Tester.new(model, each(0..20)), server = distant_server(model)
+  server.send("watch")
+  tester.record_input("watch")
+  expect Kind.restarting.run(edit tester, edit server, 100, 2s).definite.size == 2
+  expect server.session == followed_by(:input("watch"), 200, :output("tick"))
+  expect server.restarts() == 0
 }
 
 // Only the start takes an input. It leads to some states that have only optional outputs.
