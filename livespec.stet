@@ -100,6 +100,11 @@ spec fn Tester.is_reported_by(
     and violation.history == @history()
 }
 
+// The violation is true: the model rejects its response now, and the rest says how the test stands.
+spec fn Tester.has_just_met(self, violation: Violation<State, Input, Output>) -> Bool {
+  not @allows(violation.observed) and @is_reported_by(violation, violation.observed)
+}
+
 spec fn Tester.lists_possible_states(self, states: [State]) -> Bool {
   every state: State {
     states.has(state) == (@model.states.position(state) is some(number) and @may_be_in(number))

@@ -68,9 +68,7 @@ fn Tester.run_sessions<State, Input, Output, C: Restartable<Input, Output>>(
   claim @tracker.history.size <= start + 2 * steps
   claim if succeeds { @has_taken(steps, start) }
   claim if fails OutOfTime(_) { deadline.end is not none }
-  claim if fails Violation(violation) {
-    not @allows(violation.observed) and @is_reported_by(violation, violation.observed)
-  }
+  claim if fails Violation(violation) { @has_just_met(violation) }
 
   is_start_dead = choices.is_dead_end(Tracker.new(@tracker.machine))
   goal = if is_start_dead { 0 } else { @pacer.count_reachable(@tracker.machine) }
@@ -113,9 +111,7 @@ fn Tester.listen_and_count<State, Input, Output, C: Component<Input, Output>>(
 ) fails Violation<State, Input, Output> | OutOfTime | C.Failure {
   claim @tracker.history.size == (old @tracker).history.size + Int(succeeds)
   claim if fails OutOfTime(_) { deadline.end is not none }
-  claim if fails Violation(violation) {
-    not @allows(violation.observed) and @is_reported_by(violation, violation.observed)
-  }
+  claim if fails Violation(violation) { @has_just_met(violation) }
 
   was_awaited = choices.awaits_response(@tracker)
   @listen(edit component, patience, deadline)

@@ -42,9 +42,7 @@ pub fn Tester.run<State, Input, Output, C: Component<Input, Output>>(
     @tracker.history.size == limit or time_limit is not none
   }
 
-  claim if fails Violation(violation) {
-    not @allows(violation.observed) and @is_reported_by(violation, violation.observed)
-  }
+  claim if fails Violation(violation) { @has_just_met(violation) }
 
   @take_steps(edit component, steps, patience, Deadline.after(time_limit)) catch OutOfTime(_) {}
   @summary()
@@ -65,9 +63,7 @@ fn Tester.take_steps<State, Input, Output, C: Component<Input, Output>>(
   }
 
   claim if fails OutOfTime(_) { deadline.end is not none }
-  claim if fails Violation(violation) {
-    not @allows(violation.observed) and @is_reported_by(violation, violation.observed)
-  }
+  claim if fails Violation(violation) { @has_just_met(violation) }
 
   for step in 0..steps {
     // Each step records one event.
@@ -115,9 +111,7 @@ fn Tester.collect<State, Input, Output, C: Component<Input, Output>>(
   }
 
   claim if fails OutOfTime(_) { deadline.end is not none }
-  claim if fails Violation(violation) {
-    not @allows(violation.observed) and @is_reported_by(violation, violation.observed)
-  }
+  claim if fails Violation(violation) { @has_just_met(violation) }
 
   for extra in 0..most {
     invariant @tracker.history.size == size + extra
@@ -139,9 +133,7 @@ fn Tester.listen<State, Input, Output, C: Component<Input, Output>>(
   claim @tracker.history.size == (old @tracker).history.size + Int(succeeds)
   claim (old @tracker).history.is_prefix_of(@tracker.history)
   claim if fails OutOfTime(_) { deadline.end is not none }
-  claim if fails Violation(violation) {
-    not @allows(violation.observed) and @is_reported_by(violation, violation.observed)
-  }
+  claim if fails Violation(violation) { @has_just_met(violation) }
 
   wait = deadline.allow(patience)
   if component.receive(wait) is some(output) {
@@ -166,9 +158,7 @@ fn Tester.offer<State, Input, Output, C: Component<Input, Output>>(
   claim @tracker.history.size == (old @tracker).history.size + Int(succeeds)
   claim (old @tracker).history.is_prefix_of(@tracker.history)
   claim if fails OutOfTime(_) { deadline.end is not none }
-  claim if fails Violation(violation) {
-    not @allows(violation.observed) and @is_reported_by(violation, violation.observed)
-  }
+  claim if fails Violation(violation) { @has_just_met(violation) }
 
   if not @hear_waiting(edit component, deadline) { @send(edit component, number, deadline) }
 }
@@ -188,9 +178,7 @@ fn Tester.hear_waiting<State, Input, Output, C: Component<Input, Output>>(
   }
 
   claim if fails OutOfTime(_) { deadline.end is not none }
-  claim if fails Violation(violation) {
-    not @allows(violation.observed) and @is_reported_by(violation, violation.observed)
-  }
+  claim if fails Violation(violation) { @has_just_met(violation) }
 
   deadline.check()
   output = component.receive(0s) else return false

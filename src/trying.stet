@@ -2,14 +2,12 @@
 
 part of livespec
 
-// At some earlier moment the model rejected this response, and the violation says exactly how the
-// test stood then.
+// The violation was true at some moment of the test.
 spec fn Tester.has_met(self, violation: Violation<State, Input, Output>) -> Bool {
   any earlier: Tester<State, Input, Output> {
     identical(earlier.model, @model)
       and earlier.tracker.history.is_prefix_of(@tracker.history)
-      and not earlier.allows(violation.observed)
-      and earlier.is_reported_by(violation, violation.observed)
+      and earlier.has_just_met(violation)
   }
 }
 
@@ -33,7 +31,7 @@ fn Tester.shorten<State, Input, Output, C: Restartable<Input, Output>>(
   patience: Duration,
   deadline: Deadline,
 ) -> FailureReport<State, Input, Output> {
-  proved require not @allows(first.observed) and @is_reported_by(first, first.observed)
+  proved require @has_just_met(first)
   claim @is_true(result) and result.first == first and result.tries <= tries
 
   var report = FailureReport { first, shortest: first, tries: 0, repeats: 0 }
@@ -77,9 +75,7 @@ fn Tester.make_try<State, Input, Output, C: Restartable<Input, Output>>(
     @tracker.history.size <= (old @tracker).history.size + longest + 2
   }
 
-  claim if succeeds and result is some(violation) {
-    not @allows(violation.observed) and @is_reported_by(violation, violation.observed)
-  }
+  claim if succeeds and result is some(violation) { @has_just_met(violation) }
 
   component.restart()
   @record_restart()
@@ -118,9 +114,7 @@ fn Tester.play<State, Input, Output, C: Component<Input, Output>>(
 ) -> Bool fails Violation<State, Input, Output> | OutOfTime | C.Failure {
   claim (old @tracker).history.is_prefix_of(@tracker.history)
   claim @tracker.history.size <= (old @tracker).history.size + 1
-  claim if fails Violation(violation) {
-    not @allows(violation.observed) and @is_reported_by(violation, violation.observed)
-  }
+  claim if fails Violation(violation) { @has_just_met(violation) }
 
   match cue {
     :input(input) => if choices.free_inputs(@tracker, @guide.interrupts).has(input) {
