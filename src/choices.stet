@@ -104,6 +104,12 @@ pub fn permitted_inputs(tracker: Tracker) -> Set<Size> {
   permitted
 }
 
+// The input is permitted, and `interrupts: false` doesn't say to wait.
+pub spec fn is_free_to_send(tracker: Tracker, interrupts: Bool, input: Size) -> Bool {
+  is_permitted(tracker, input)
+    and (interrupts or not is_in_debt(tracker) or tracker.history.last() == :silence)
+}
+
 // The inputs that the tester is free to send. It withholds the others.
 pub fn free_inputs(tracker: Tracker, interrupts: Bool) -> Set<Size> {
   if not interrupts and awaits_response(tracker) { Set() } else { permitted_inputs(tracker) }

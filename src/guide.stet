@@ -91,11 +91,7 @@ pub fn Guide.new(machine: Machine, seed: Int, interrupts: Bool) -> Guide {
 
 // If it's hurried, there's no time to hear a silence.
 pub fn Guide.advise(edit self, tracker: Tracker, is_hurried: Bool = false) -> Advice {
-  claim if result is :send(input) { choices.is_permitted(tracker, input) }
-  claim if result is :send(_) and not @interrupts and choices.is_in_debt(tracker) {
-    tracker.history.last() == :silence
-  }
-
+  claim if result is :send(input) { choices.is_free_to_send(tracker, @interrupts, input) }
   claim if result is :stop {
     tracker.history.last() == :silence
       and (every input: Size { not choices.is_permitted(tracker, input) })
@@ -193,10 +189,7 @@ fn Guide.reroute(edit self, tracker: Tracker) {
 // An input to send in place of a listen, unless a response is sure to come. When there's no time to
 // hear a silence, a listen that gets no response shows nothing, and uses up the time.
 pub fn Guide.input_instead(edit self, tracker: Tracker) -> Size? {
-  claim if result is some(input) {
-    choices.is_permitted(tracker, input)
-      and (@interrupts or not choices.is_in_debt(tracker) or tracker.history.last() == :silence)
-  }
+  claim if result is some(input) { choices.is_free_to_send(tracker, @interrupts, input) }
 
   if tracker.candidates.all((state, _) => tracker.machine.owes(state)) { return none }
   @rng.choice(choices.free_inputs(tracker, @interrupts).keys())

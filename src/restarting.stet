@@ -121,7 +121,7 @@ fn Tester.listen_and_count<State, Input, Output, C: Component<Input, Output>>(
 // The guide's advice, unless the session is due to end. :stop calls for a restart.
 fn Tester.choose(edit self, goal: Size, is_hurried: Bool) -> Advice {
   claim identical(@tracker, old @tracker)
-  claim if result is :send(input) { @is_free_to_send(input) }
+  claim if result is :send(input) { choices.is_free_to_send(@tracker, @guide.interrupts, input) }
   claim if result is :stop {
     @may_restart() and (goal > 0 or @tracker.history.last() == :silence)
   }

@@ -84,7 +84,7 @@ fn Tester.take_steps<State, Input, Output, C: Component<Input, Output>>(
 // The guide's advice. A run is hurried once it has less than the patience left.
 fn Tester.advise(edit self, is_hurried: Bool) -> Advice {
   claim identical(@tracker, old @tracker)
-  claim if result is :send(input) { @is_free_to_send(input) }
+  claim if result is :send(input) { choices.is_free_to_send(@tracker, @guide.interrupts, input) }
   claim if result is :stop { @tracker.history.last() == :silence }
 
   advice = @guide.advise(@tracker, is_hurried)
@@ -153,7 +153,7 @@ fn Tester.offer<State, Input, Output, C: Component<Input, Output>>(
   number: Size,
   deadline: Deadline,
 ) fails Violation<State, Input, Output> | OutOfTime | C.Failure {
-  proved require @is_free_to_send(number)
+  proved require choices.is_free_to_send(@tracker, @guide.interrupts, number)
   claim if succeeds { @tracker.history.last() is some(:output(_) | :input(_)) }
   claim @tracker.history.size == (old @tracker).history.size + Int(succeeds)
   claim (old @tracker).history.is_prefix_of(@tracker.history)
@@ -186,14 +186,6 @@ fn Tester.hear_waiting<State, Input, Output, C: Component<Input, Output>>(
   true
 }
 
-// The input is permitted, and `interrupts: false` doesn't say to wait.
-spec fn Tester.is_free_to_send(self, number: Size) -> Bool {
-  choices.is_permitted(@tracker, number)
-    and (@guide.interrupts
-      or not choices.is_in_debt(@tracker)
-      or @tracker.history.last() == :silence)
-}
-
 // Every input of a run or a try is sent from here, so that none is one that has to be withheld.
 fn Tester.send<State, Input, Output, C: Component<Input, Output>>(
   edit self,
@@ -201,7 +193,7 @@ fn Tester.send<State, Input, Output, C: Component<Input, Output>>(
   number: Size,
   deadline: Deadline,
 ) fails OutOfTime | C.Failure {
-  proved require @is_free_to_send(number)
+  proved require choices.is_free_to_send(@tracker, @guide.interrupts, number)
   claim if fails {
     identical(self, old self)
   } else {
