@@ -4,10 +4,6 @@
 // choice does no harm if it leaves the target no farther away. A route that comes to nothing makes
 // its target more costly, so that other targets get their turn, and its guesses too, so that other
 // routes do. Nothing here affects a verdict.
-//
-// While outputs may come, a route that has stalled can wait for them. There's no telling how long
-// that needs, so a wait that runs out is twice as long the next time. Those are paid for from a
-// credit that each event adds to, so outputs that never come only get a share of the steps.
 
 import bitset { BitSet }
 import graph
@@ -16,17 +12,13 @@ import ./choices
 import ./explanations { is_possible }
 import ./machine { Edge, Label, Machine }
 import ./tracker { Tracker, Usage }
+import ./waits { Waits }
 
 // What an edge costs at first. The seed adds less than this to a target, so it only breaks ties.
 const step_cost = 8
 
 // The most that a guess costs once it has let a target down.
 const miss_cost = 16 * step_cost
-
-// What a listen takes from the credit, which earns 1 for each event. It's more if no response is
-// awaited, since a silence takes all of the patience.
-const listen_price = 2
-const quiet_listen_price = 16
 
 pub type Advice = send(Size) | listen | stop
 
@@ -49,9 +41,6 @@ type Guess = start(Size) | edge(Size)
 // How many targets have been missed by guessing an edge, and how often it was missed as a target.
 data Setbacks { on_the_way: Size = 0, as_target: Size = 0 }
 
-// The most stalls that a route has got over at an edge, and the credit for its next long wait.
-data Waits { longest: Size = 0, budget: Size = listen_price }
-
 pub type Guide {
   // Whether an input may be sent while a response may be owed.
   pub readonly interrupts: Bool,
@@ -60,8 +49,7 @@ pub type Guide {
   // How many edges are on the path to each state that the search has reached.
   depths: List<Size>,
   setbacks: List<Setbacks>,
-  waits: List<Waits>,
-  credit: Size = 0,
+  waits: Waits,
   // How often each target has been missed by a route that made each guess. Each has its own counts,
   // or a hopeless target would go on raising the cost of the only way that works to another.
   misses: Map<(Size, Guess), Int> = Map(),
@@ -85,7 +73,7 @@ pub fn Guide.new(machine: Machine, seed: Int, interrupts: Bool) -> Guide {
     search: graph.Search.new(machine.outgoing.size + 1),
     depths: List.filled(machine.outgoing.size, 0),
     setbacks: List.filled(machine.edges.size, Setbacks {}),
-    waits: List.filled(machine.edges.size, Waits {}),
+    waits: Waits.new(machine.edges.size),
   }
 }
 
@@ -158,16 +146,8 @@ fn Guide.keep_waiting(edit self, tracker: Tracker, is_hurried: Bool) -> Bool {
   id = route.next_edge(tracker.machine) else return false
   is_awaited = choices.awaits_response(tracker)
   if is_hurried and not is_awaited { return false }
-
-  // A wait that has worked before needs no credit, or a job that hangs at times would seldom end.
-  edit waits = @waits[id]
-  if route.stalls <= waits.longest { return true }
-  if @credit < waits.budget { return false }
-  price = if is_awaited { listen_price } else { quiet_listen_price }
-  if route.stalls * price <= waits.budget { return true }
-
-  @credit -= waits.budget
-  waits.budget *= 2
+  if @waits.allows(id, route.stalls, is_awaited) { return true }
+  @waits.note_failure(id)
   false
 }
 
@@ -197,7 +177,7 @@ pub fn Guide.input_instead(edit self, tracker: Tracker) -> Size? {
 
 // Takes note of an event that the tracker has just recorded, whether or not it was advised.
 pub fn Guide.follow(edit self, tracker: Tracker, label: Label) {
-  @credit += 1
+  @waits.earn_credit()
   if label is :restart {
     @route = none
 
@@ -240,9 +220,8 @@ pub fn Guide.follow(edit self, tracker: Tracker, label: Label) {
 // could cut that short again and again, and it would never be paid for.
 pub fn Guide.route_steps(self, machine: Machine) -> Size {
   route = @route else return 0
-  waits = @waits[route.next_edge(machine) else panic("a route with nothing to see is given up")]
-  long_wait = if @credit < waits.budget { 0 } else { waits.budget / listen_price }
-  2 * route.edges.size + route.delay + max(waits.longest, long_wait)
+  id = route.next_edge(machine) else panic("a route with nothing to see is given up")
+  2 * route.edges.size + route.delay + @waits.most_stalls(id)
 }
 
 // Counts any route as missed, or the session after a restart would begin with the same one.
@@ -415,9 +394,9 @@ fn Route.next_step(self, machine: Machine, inputs: Set<Size>, may_speak: Bool) -
 }
 
 // Moves on to where the component has got, and remembers how long that took.
-fn Route.arrive(edit self, machine: Machine, done: Size, edit waits: List<Waits>) {
+fn Route.arrive(edit self, machine: Machine, done: Size, edit waits: Waits) {
   id = @next_edge(machine) else panic("a route with nothing to see is given up")
-  waits[id].longest = max(waits[id].longest, @stalls)
+  waits.note_success(id, @stalls)
   @advance(done)
 }
 
