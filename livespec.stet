@@ -7,16 +7,18 @@ pub module
 
 part src/model, src/reports, src/running, src/restarting, src/trying
 
-import ./src/choices
+import ./src/choices { Advice }
 import ./src/deadline { Deadline, OutOfTime }
 import ./src/explanations { Path, explains, is_possible, takes_edge }
-import ./src/guide { Advice, Guide }
+import ./src/guide { Guide }
 import ./src/holds { Hold, Holds, the_past_stays }
 import ./src/machine { Edge, Label, Machine, owes_response, taking_has_a_first_step }
 import ./src/moments { is_held_back }
 import ./src/pacer { Pacer }
+import ./src/route
 import ./src/shortener { Shortener }
 import ./src/tracker { Tracker, candidates_are_the_possible_states }
+import ./src/waits
 
 // What to do next. After :stop, nothing more can happen until the component is restarted.
 pub type Step<Input> = send(Input) | listen | stop
@@ -237,9 +239,9 @@ pub fn Tester.record_restart(edit self) {
   claim never panics except [
     Guide.follow,
     guide.is_target,
-    guide.Route.next_visible,
-    guide.Route.arrive,
-    guide.Route.advance,
+    route.Route.follow,
+    route.Route.go_to,
+    waits.Waits.note_success,
     Guide.give_up,
   ]
   claim terminates
@@ -402,9 +404,9 @@ fn Tester.record_permitted_input(edit self, number: Size) {
   claim never panics except [
     Guide.follow,
     guide.is_target,
-    guide.Route.next_visible,
-    guide.Route.arrive,
-    guide.Route.advance,
+    route.Route.follow,
+    route.Route.go_to,
+    waits.Waits.note_success,
     Guide.give_up,
   ]
 

@@ -6,6 +6,9 @@ import ./machine { Edge, Label, Machine, drift_stays_inside, drifts_join, drifts
 import ./moments { is_refused }
 import ./tracker { Tracker, candidates_are_the_possible_states, hidden_moves_lead_to_candidates }
 
+// What the tester should do next. It stops where nothing more can happen.
+pub type Advice = send(Size) | listen | stop
+
 // The outputs that the tracker would accept, in order, and then silence if it would accept that.
 pub fn allowed_responses(tracker: Tracker) -> List<Label> {
   claim every label: Label {

@@ -8,9 +8,10 @@
 import bitset { BitSet }
 import graph
 import random
-import ./choices
+import ./choices { Advice }
 import ./explanations { is_possible }
 import ./machine { Edge, Label, Machine }
+import ./route { Route }
 import ./tracker { Tracker, Usage }
 import ./waits { Waits }
 
@@ -19,20 +20,6 @@ const step_cost = 8
 
 // The most that a guess costs once it has let a target down.
 const miss_cost = 16 * step_cost
-
-pub type Advice = send(Size) | listen | stop
-
-type Route {
-  edges: List<Size>,
-  target: Size,
-  // How many of the edges are behind it. The number that are left never grows.
-  done: Size = 0,
-  // How many unplanned events there have been since it last got nearer, and how many before that.
-  stalls: Size = 0,
-  delay: Size = 0,
-  // After an unplanned response, the component may not be on the route any more.
-  has_strayed: Bool = false,
-}
 
 // What a route hopes for and can't bring about: that the component is in this one of the possible
 // states, or that it chooses this edge.
@@ -62,6 +49,8 @@ pub type Guide {
   // States that are known to lead to no target, so that a search needn't go there.
   finished: BitSet = BitSet.new(),
 }
+  // A route that has nothing more to see is given up at once.
+  claim if @route is some(route) { route.has_more_to_see() }
   claim every method { @interrupts == old @interrupts }
 
 pub fn Guide.new(machine: Machine, seed: Int, interrupts: Bool) -> Guide {
@@ -93,11 +82,14 @@ pub fn Guide.advise(edit self, tracker: Tracker, is_hurried: Bool = false) -> Ad
 
   inputs = choices.permitted_inputs(tracker)
   may_speak = choices.may_speak(tracker)
-  if @pursue(tracker, inputs, may_speak, is_hurried) is some(advice) { return advice }
+  if @pursue(@route.take(), tracker, inputs, may_speak, is_hurried) is some(advice) {
+    return advice
+  }
+
   if @detour == 0 and not @is_exhausted {
-    @route = @plan(tracker)
-    @is_exhausted = @route is none and is_settled(tracker)
-    if @pursue(tracker, inputs, may_speak, is_hurried) is some(advice) { return advice }
+    planned = @plan(tracker)
+    @is_exhausted = planned is none and is_settled(tracker)
+    if @pursue(planned, tracker, inputs, may_speak, is_hurried) is some(advice) { return advice }
   }
 
   if may_speak and @rng.below(2) == 0 { return :listen }
@@ -105,9 +97,10 @@ pub fn Guide.advise(edit self, tracker: Tracker, is_hurried: Bool = false) -> Ad
   if may_speak or tracker.history.last() != :silence { :listen } else { :stop }
 }
 
-// The next step toward the route's target. If there's none, the route is given up.
+// Keeps a route if it has a next step, and otherwise gives it up.
 fn Guide.pursue(
   edit self,
+  take candidate: Route?,
   tracker: Tracker,
   inputs: Set<Size>,
   may_speak: Bool,
@@ -115,55 +108,52 @@ fn Guide.pursue(
 ) -> Advice? {
   claim result is none or result == :listen or (result is some(:send(input)) and inputs.has(input))
 
-  // A reply of several lines may lead away and back, so it's only judged once there's a choice.
-  if (try @route).stalls > 0 and may_speak and inputs.is_empty() { return :listen }
+  var route = try candidate
+  if route.has_more_to_see()
+      and @step_along(edit route, tracker, inputs, may_speak, is_hurried) is some(advice) {
+    @route = route
+    return advice
+  }
 
-  @rejoin(tracker)
-  if @route?.next_step(tracker.machine, inputs, may_speak) is some(advice) { return advice }
-  if may_speak and @keep_waiting(tracker, is_hurried) { return :listen }
-  @reroute(tracker)
-  if @route?.next_step(tracker.machine, inputs, may_speak) is some(advice) { return advice }
-  @give_up(tracker.machine, tracker.usage())
+  @give_up(route, tracker.machine, tracker.usage())
   none
 }
 
-// Takes a route that has strayed up again, at the first of its states that's possible.
-fn Guide.rejoin(edit self, tracker: Tracker) {
-  edit route = @route else panic("only a route is rejoined")
-  if not route.has_strayed { return }
-  skipped = route.edges[route.done..].find_where(
-    id => tracker.candidates.has(tracker.machine.edges[id].from)
-  ) else return
-  route.has_strayed = false
-  if skipped > 0 {
-    route.arrive(tracker.machine, route.done + skipped, edit @waits)
+// The next step toward the route's target. One that has stalled waits, or looks for another way.
+fn Guide.step_along(
+  edit self,
+  edit route: Route,
+  tracker: Tracker,
+  inputs: Set<Size>,
+  may_speak: Bool,
+  is_hurried: Bool,
+) -> Advice? {
+  proved require route.has_more_to_see()
+
+  // A reply of several lines may lead away and back, so it's only judged once there's a choice.
+  if route.stalls() > 0 and may_speak and inputs.is_empty() { return :listen }
+
+  route.rejoin(tracker, edit @waits)
+  if route.next_step(tracker.machine, inputs, may_speak) is some(advice) { return advice }
+  if may_speak and route.has_more_to_see() {
+    is_awaited = choices.awaits_response(tracker)
+    if is_awaited or not is_hurried {
+      if @waits.allows(route.next_edge(), route.stalls(), is_awaited) { return :listen }
+      @waits.note_failure(route.next_edge())
+    }
   }
+
+  if route.has_strayed { @reroute(edit route, tracker) }
+  route.next_step(tracker.machine, inputs, may_speak)
 }
 
-// Says whether a route that has stalled should listen again.
-fn Guide.keep_waiting(edit self, tracker: Tracker, is_hurried: Bool) -> Bool {
-  route = @route else panic("only a route waits")
-  id = route.next_edge(tracker.machine) else return false
-  is_awaited = choices.awaits_response(tracker)
-  if is_hurried and not is_awaited { return false }
-  if @waits.allows(id, route.stalls, is_awaited) { return true }
-  @waits.note_failure(id)
-  false
-}
-
-// Gives a route that has strayed another way to its target, if there's one that's no longer.
-fn Guide.reroute(edit self, tracker: Tracker) {
-  route = @route else panic("only a route is rerouted")
-  if not route.has_strayed { return }
-  left = route.edges.size - route.done
+// Gives a route another way to its target, if there's one that's no longer.
+fn Guide.reroute(edit self, edit route: Route, tracker: Tracker) {
+  left = route.edges_left()
   var edges =
     @cheapest_path(tracker, tracker.usage(), retry: route.target, most_edges: left) else return
   if @rng.choice(telltales(tracker.machine, route.target)) is some(id) { edges.push(id) }
-  if edges.size > left { return }
-
-  var mended = Route { ..route, edges: route.edges[..route.done] + edges, has_strayed: false }
-  if edges.size < left { mended.advance(route.done) }
-  @route = mended
+  if edges.size <= left { route.divert(tracker.machine, edges) }
 }
 
 // An input to send in place of a listen, unless a response is sure to come. When there's no time to
@@ -187,46 +177,33 @@ pub fn Guide.follow(edit self, tracker: Tracker, label: Label) {
     return
   }
 
-  edit route = @route else {
+  var route = @route.take() else {
     if @detour > 0 { @detour -= 1 }
     return
   }
 
-  at = route.next_visible(tracker.machine) else panic("a route with nothing to see is given up")
-  edge = tracker.machine.edges[route.edges[at]]
-  is_planned = edge.label == label and not route.has_strayed
-  if is_planned {
-    route.arrive(tracker.machine, at + 1, edit @waits)
-    if route.next_visible(tracker.machine) is not none { return }
-  } else {
-    route.stalls += 1
-
-    // Something else came first, but the input can still be sent.
-    if edge.label is :input(_) and tracker.candidates.has(edge.from) { return }
+  standing = route.follow(tracker, label, edit @waits)
+  if standing is :on_course {
+    @route = route
+    return
   }
 
   usage = tracker.usage()
-  if not is_target(tracker.machine, usage, route.target) {
-    @route = none
-  } else if is_planned or label is :input(_) {
-    @give_up(tracker.machine, usage)
-  } else {
-    route.has_strayed = true
-  }
+  if not is_target(tracker.machine, usage, route.target) { return }
+  if standing is :strayed { @route = route } else { @give_up(route, tracker.machine, usage) }
 }
 
 // How many steps to allow for the route, or 0 if there's none. Unplanned events only earn it more
 // once it has got nearer, since they may go on for ever. It also gets time for a wait, or restarts
 // could cut that short again and again, and it would never be paid for.
-pub fn Guide.route_steps(self, machine: Machine) -> Size {
+pub fn Guide.route_steps(self) -> Size {
   route = @route else return 0
-  id = route.next_edge(machine) else panic("a route with nothing to see is given up")
-  2 * route.edges.size + route.delay + @waits.most_stalls(id)
+  2 * route.edges.size + route.delay + @waits.most_stalls(route.next_edge())
 }
 
 // Counts any route as missed, or the session after a restart would begin with the same one.
 pub fn Guide.abandon_route(edit self, tracker: Tracker) {
-  if @route is not none { @give_up(tracker.machine, tracker.usage()) }
+  if @route.take() is some(route) { @give_up(route, tracker.machine, tracker.usage()) }
 }
 
 // Saves searching the whole model again after each restart. Only a restarting run calls this, since
@@ -264,7 +241,7 @@ fn Guide.plan(edit self, tracker: Tracker) -> Route? {
   }
 
   if @rng.choice(telltales(tracker.machine, target)) is some(id) { edges.push(id) }
-  Route { edges, target }
+  Route.new(tracker.machine, edges, target)
 }
 
 // Searches from all the possible states for an extra node, to which every target leads, or just the
@@ -341,17 +318,15 @@ fn search_step(to: Size, cost: Int, id: Size = 0) -> graph.Step {
 
 // The more often a target has been missed, the longer the detour. It may take several particular
 // steps to tell two explanations apart, or to get the component to choose differently.
-fn Guide.give_up(edit self, machine: Machine, usage: Usage) {
-  route = @route.take() else panic("only a route is given up")
+fn Guide.give_up(edit self, route: Route, machine: Machine, usage: Usage) {
   @misses.increment((route.target, :start(machine.edges[route.edges[0]].from)))
-  unmet = route.next_visible(machine)
-  tried = unmet.map(at => at + 1) else route.edges.size
-  for at, id in route.edges[..tried] {
-    if at != unmet and not has_unseen_rival(machine, machine.edges[id]) { continue }
+  for at, id in route.edges.first_items(route.next + 1) {
+    is_unmet = at == route.next
+    if not is_unmet and not has_unseen_rival(machine, machine.edges[id]) { continue }
 
     // The first miss warns the other targets too, unless there's reason to trust the edge.
     is_first = not @misses.has((route.target, :edge(id)))
-    if is_first and (at == unmet or not usage.always.has(id)) { @setbacks[id].on_the_way += 1 }
+    if is_first and (is_unmet or not usage.always.has(id)) { @setbacks[id].on_the_way += 1 }
     @misses.increment((route.target, :edge(id)))
   }
 
@@ -371,37 +346,4 @@ fn has_unseen_rival(machine: Machine, edge: Edge) -> Bool {
       label => label == edge.label or edge.label is :hidden
     }
   )
-}
-
-// The position of the next edge that can be seen.
-fn Route.next_visible(self, machine: Machine) -> Size? {
-  @done + try @edges[@done..].find_where(id => machine.edges[id].label is not :hidden)
-}
-
-fn Route.next_edge(self, machine: Machine) -> Size? { @edges[try @next_visible(machine)] }
-
-// What the route calls for, unless it has strayed or has already listened in vain.
-fn Route.next_step(self, machine: Machine, inputs: Set<Size>, may_speak: Bool) -> Advice? {
-  if @has_strayed { return none }
-  if machine.edges[try @next_edge(machine)].label is :input(input) {
-    if inputs.has(input) { return :send(input) }
-
-    // Only a response can rule out the states that don't take the input.
-    if not may_speak { return none }
-  }
-
-  if @stalls == 0 { :listen } else { none }
-}
-
-// Moves on to where the component has got, and remembers how long that took.
-fn Route.arrive(edit self, machine: Machine, done: Size, edit waits: Waits) {
-  id = @next_edge(machine) else panic("a route with nothing to see is given up")
-  waits.note_success(id, @stalls)
-  @advance(done)
-}
-
-// Takes note that the route has got nearer to its target.
-fn Route.advance(edit self, done: Size) {
-  @done = done
-  @delay += replace(edit @stalls, 0)
 }

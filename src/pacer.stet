@@ -62,7 +62,7 @@ pub fn Pacer.is_due(
   @age += 1
 
   // A route gets time to finish, but not for ever, since its next input may never be sent.
-  if @covered >= goal or @age <= @review_at + guide.route_steps(tracker.machine) { return false }
+  if @covered >= goal or @age <= @review_at + guide.route_steps() { return false }
 
   before = replace(edit @covered, @count_covered(tracker))
   is_covering = @covered > before and not guide.is_exhausted
