@@ -13,6 +13,7 @@ import ./src/explanations { Path, explains, is_possible, takes_edge }
 import ./src/guide { Guide }
 import ./src/holds { Hold, Holds, the_past_stays }
 import ./src/machine { Edge, Label, Machine, owes_response, taking_has_a_first_step }
+import ./src/misses
 import ./src/moments { is_held_back }
 import ./src/pacer { Pacer }
 import ./src/route
@@ -243,6 +244,8 @@ pub fn Tester.record_restart(edit self) {
     route.Route.go_to,
     waits.Waits.note_success,
     Guide.give_up,
+    misses.Misses.add,
+    misses.Misses.count,
   ]
   claim terminates
 
@@ -408,6 +411,8 @@ fn Tester.record_permitted_input(edit self, number: Size) {
     route.Route.go_to,
     waits.Waits.note_success,
     Guide.give_up,
+    misses.Misses.add,
+    misses.Misses.count,
   ]
 
   proof choices.permitted_input_has_an_edge(@tracker, number)

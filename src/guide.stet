@@ -10,23 +10,11 @@ import graph
 import random
 import ./choices { Advice }
 import ./explanations { is_possible }
-import ./machine { Edge, Label, Machine }
+import ./machine { Label, Machine }
+import ./misses { Misses }
 import ./route { Route }
 import ./tracker { Tracker, Usage }
 import ./waits { Waits }
-
-// What an edge costs at first. The seed adds less than this to a target, so it only breaks ties.
-const step_cost = 8
-
-// The most that a guess costs once it has let a target down.
-const miss_cost = 16 * step_cost
-
-// What a route hopes for and can't bring about: that the component is in this one of the possible
-// states, or that it chooses this edge.
-type Guess = start(Size) | edge(Size)
-
-// How many targets have been missed by guessing an edge, and how often it was missed as a target.
-data Setbacks { on_the_way: Size = 0, as_target: Size = 0 }
 
 pub type Guide {
   // Whether an input may be sent while a response may be owed.
@@ -35,11 +23,8 @@ pub type Guide {
   search: graph.Search,
   // How many edges are on the path to each state that the search has reached.
   depths: List<Size>,
-  setbacks: List<Setbacks>,
+  misses: Misses,
   waits: Waits,
-  // How often each target has been missed by a route that made each guess. Each has its own counts,
-  // or a hopeless target would go on raising the cost of the only way that works to another.
-  misses: Map<(Size, Guess), Int> = Map(),
   route: Route? = none,
   // How many random steps to take before the next route.
   detour: Size = 0,
@@ -61,7 +46,7 @@ pub fn Guide.new(machine: Machine, seed: Int, interrupts: Bool) -> Guide {
     rng: random.new(seed),
     search: graph.Search.new(machine.outgoing.size + 1),
     depths: List.filled(machine.outgoing.size, 0),
-    setbacks: List.filled(machine.edges.size, Setbacks {}),
+    misses: Misses.new(machine.edges.size),
     waits: Waits.new(machine.edges.size),
   }
 }
@@ -236,7 +221,7 @@ fn Guide.plan(edit self, tracker: Tracker) -> Route? {
   usage = tracker.usage()
   var edges = try @cheapest_path(tracker, usage, retry: none)
   target = edges[edges.size - 1]
-  if @setbacks[target].as_target > 1 {
+  if @misses.count(target) > 1 {
     edges = @cheapest_path(tracker, usage, retry: target) else panic("it has just been reached")
   }
 
@@ -255,8 +240,9 @@ fn Guide.cheapest_path(
 ) -> List<Size>? {
   machine = tracker.machine
   goal = machine.outgoing.size
-  starts =
-    tracker.candidates.map((state, _) => search_step(state, @doubt(usage, retry, :start(state))))
+  starts = tracker.candidates.map(
+    (state, _) => search_step(state, @misses.doubt(retry, :start(state), usage, edit @rng))
+  )
 
   // allow(slow-guard): the check reads each start once, as the search does anyway.
   @search.start(starts)
@@ -272,8 +258,7 @@ fn Guide.cheapest_path(
     for id in machine.outgoing[state] {
       edge = machine.edges[id]
       if edge.label is :restart { continue }
-      setbacks = @setbacks[id]
-      cost = step_cost * (1 + setbacks.on_the_way) + @doubt(usage, retry, :edge(id))
+      cost = @misses.edge_cost(id) + @misses.doubt(retry, :edge(id), usage, edit @rng)
       if not @finished.has(edge.to) and @search.relax(search_step(edge.to, cost, id)) {
         @depths[edge.to] = depth + 1
       }
@@ -281,25 +266,12 @@ fn Guide.cheapest_path(
       if retry == id {
         _ = @search.relax(search_step(goal, 0, id))
       } else if retry is none and is_target(machine, usage, id) {
-        // The square lets a distant target overtake a hopeless one nearby after a few tries.
-        surcharge = step_cost * setbacks.as_target * setbacks.as_target + @rng.below(step_cost)
-        _ = @search.relax(search_step(goal, cost + surcharge, id))
+        _ = @search.relax(search_step(goal, cost + @misses.surcharge(id, edit @rng), id))
       }
     }
   }
 
   none
-}
-
-// What a guess adds to the cost of trying a target again. It grows slowly for an edge that the
-// component is known to have taken, and otherwise soon outweighs a long way round.
-fn Guide.doubt(edit self, usage: Usage, retry: Size?, guess: Guess) -> Int {
-  target = retry else return 0
-  misses = @misses.get((target, guess)) else return 0
-  if guess is :edge(id) and usage.always.has(id) { return step_cost * misses }
-
-  // It's random, or two guesses could take turns in step, and never be made together.
-  @rng.below(miss_cost * misses * misses)
 }
 
 // A hidden move only shows by what follows it. These are the edges that can come after this one,
@@ -319,31 +291,7 @@ fn search_step(to: Size, cost: Int, id: Size = 0) -> graph.Step {
 // The more often a target has been missed, the longer the detour. It may take several particular
 // steps to tell two explanations apart, or to get the component to choose differently.
 fn Guide.give_up(edit self, route: Route, machine: Machine, usage: Usage) {
-  @misses.increment((route.target, :start(machine.edges[route.edges[0]].from)))
-  for at, id in route.edges.first_items(route.next + 1) {
-    is_unmet = at == route.next
-    if not is_unmet and not has_unseen_rival(machine, machine.edges[id]) { continue }
-
-    // The first miss warns the other targets too, unless there's reason to trust the edge.
-    is_first = not @misses.has((route.target, :edge(id)))
-    if is_first and (is_unmet or not usage.always.has(id)) { @setbacks[id].on_the_way += 1 }
-    @misses.increment((route.target, :edge(id)))
-  }
-
-  @setbacks[route.target].as_target += 1
-  @detour = @rng.below(@setbacks[route.target].as_target)
+  @misses.add(route, machine, usage)
+  @detour = @rng.below(@misses.count(route.target))
   @last_detour = @detour
-}
-
-// The component could pass this edge over, and nobody would see the difference at once.
-fn has_unseen_rival(machine: Machine, edge: Edge) -> Bool {
-  proved require machine.edges.has(edge)
-
-  machine.outgoing[edge.from].any(
-    other => machine.edges[other] != edge and match machine.edges[other].label {
-      :hidden => true
-      :restart => false
-      label => label == edge.label or edge.label is :hidden
-    }
-  )
 }
