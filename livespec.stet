@@ -16,6 +16,7 @@ import ./src/machine { Edge, Label, Machine, owes_response, taking_has_a_first_s
 import ./src/misses
 import ./src/moments { is_held_back }
 import ./src/pacer { Pacer }
+import ./src/planner
 import ./src/route
 import ./src/shortener { Shortener }
 import ./src/tracker { Tracker, candidates_are_the_possible_states }
@@ -239,7 +240,7 @@ pub fn Tester.record_restart(edit self) {
   claim @tracker.history == old @tracker.history + [:restart] and @history().is_empty()
   claim never panics except [
     Guide.follow,
-    guide.is_target,
+    planner.is_target,
     route.Route.follow,
     route.Route.go_to,
     waits.Waits.note_success,
@@ -406,7 +407,7 @@ fn Tester.record_permitted_input(edit self, number: Size) {
   proved require number < @model.inputs.size and choices.is_permitted(@tracker, number)
   claim never panics except [
     Guide.follow,
-    guide.is_target,
+    planner.is_target,
     route.Route.follow,
     route.Route.go_to,
     waits.Waits.note_success,

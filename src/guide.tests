@@ -27,7 +27,9 @@ test "it never stops planning while there's something left to aim for" (seed: u6
     for _ in 0..60 {
       // The advice is ignored, as a caller may do, so that any history can come up.
       _ = guide.advise(tracker)
-      if guide.is_exhausted { expect guide.plan(tracker) is none }
+      if guide.is_exhausted {
+        expect guide.planner.plan(tracker, guide.misses, edit guide.rng) is none
+      }
 
       inputs = choices.permitted_inputs(tracker).map(input => Label.input(input))
       label =
@@ -47,8 +49,9 @@ test "no target is ever reached by way of a state that's been called finished" (
       _ = guide.advise(tracker)
       guide.note_finished(tracker)
       for id, edge in tracker.machine.edges {
-        if edge.label is :restart or not guide.finished.has(edge.from) { continue }
-        expect guide.finished.has(edge.to) and not is_target(tracker.machine, tracker.usage(), id)
+        if edge.label is :restart or not guide.planner.finished.has(edge.from) { continue }
+        expect guide.planner.finished.has(edge.to)
+          and not is_target(tracker.machine, tracker.usage(), id)
       }
 
       inputs = choices.permitted_inputs(tracker).map(input => Label.input(input))
