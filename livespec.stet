@@ -12,6 +12,7 @@ import ./src/deadline { Deadline, OutOfTime }
 import ./src/explanations { Path, explains, is_possible, takes_edge }
 import ./src/guide { Guide }
 import ./src/holds { Hold, Holds, the_past_stays }
+import ./src/listens { ends_with_responses, may_restart }
 import ./src/machine { Edge, Label, Machine, owes_response, taking_has_a_first_step }
 import ./src/misses
 import ./src/moments { is_held_back }
@@ -42,7 +43,7 @@ pub type Tester<State: Key + Copy + Owned, Input: Key + Copy + Owned, Output: Ke
     @tracker.history,
     @tracker.history.size + 1,
   )
-  claim ends_with_responses(@tracker.history, @pacer.listens)
+  claim ends_with_responses(@tracker.history, @pacer.listens.count)
   claim every method {
     identical(@model, old @model) and @guide.interrupts == old @guide.interrupts
   }

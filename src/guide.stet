@@ -181,7 +181,7 @@ pub fn Guide.note_finished(edit self, tracker: Tracker) {
   if @is_exhausted { @planner.note_finished(tracker) }
 }
 
-pub fn Guide.set_detour(edit self, steps: Size) { @detour = steps }
+pub fn Guide.skip_detour(edit self) { @detour = 0 }
 
 // No later event can show that an edge wasn't used after all, and so make a silence a target again.
 fn is_settled(tracker: Tracker) -> Bool {

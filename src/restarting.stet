@@ -71,7 +71,7 @@ fn Tester.run_sessions<State, Input, Output, C: Restartable<Input, Output>>(
   claim if fails Violation(violation) { @has_just_met(violation) }
 
   is_start_dead = choices.is_dead_end(Tracker.new(@tracker.machine))
-  goal = if is_start_dead { 0 } else { @pacer.count_reachable(@tracker.machine) }
+  goal = if is_start_dead { 0 } else { @pacer.session.count_reachable(@tracker.machine) }
 
   // After its steps it collects what's owed, as `run` does, and those listens count too.
   for step in 0..2 * steps {
@@ -115,7 +115,7 @@ fn Tester.listen_and_count<State, Input, Output, C: Component<Input, Output>>(
 
   was_awaited = choices.awaits_response(@tracker)
   @listen(edit component, patience, deadline)
-  @pacer.count_listen(was_awaited)
+  @pacer.listens.add(was_awaited)
 }
 
 // The guide's advice, unless the session is due to end. :stop calls for a restart.
@@ -123,10 +123,12 @@ fn Tester.choose(edit self, goal: Size, is_hurried: Bool) -> Advice {
   claim identical(@tracker, old @tracker)
   claim if result is :send(input) { choices.is_free_to_send(@tracker, @guide.interrupts, input) }
   claim if result is :stop {
-    @may_restart() and (goal > 0 or @tracker.history.last() == :silence)
+    may_restart(@tracker) and (goal > 0 or @tracker.history.last() == :silence)
   }
 
-  is_due = @pacer.is_due(@tracker, @guide, goal, is_hurried)
+  @pacer.session.count_step()
+  is_due = @pacer.session.needs_review(@guide, goal)
+    and @pacer.session.review(@tracker, @guide, goal, is_hurried) is :stalled
 
   // Listening for a stray or optional output would use up a hurried run's time. It only risks that
   // for one that it has just listened for and heard, since those may be all that there is to test.
@@ -134,7 +136,8 @@ fn Tester.choose(edit self, goal: Size, is_hurried: Bool) -> Advice {
       and goal > 0
       and not choices.awaits_response(@tracker)
       and @tracker.history.last() is some(:output(output)) {
-    is_streaming = @pacer.has_lingered and choices.allowed_responses(@tracker).has(:output(output))
+    is_streaming =
+      @pacer.listens.has_lingered and choices.allowed_responses(@tracker).has(:output(output))
     if is_due or (choices.permitted_inputs(@tracker).is_empty() and not is_streaming) {
       return :stop
     }
@@ -143,17 +146,17 @@ fn Tester.choose(edit self, goal: Size, is_hurried: Bool) -> Advice {
   if not is_due {
     advice = @advise(is_hurried)
     @guide.note_finished(@tracker)
-    is_idle =
-      advice is :listen and @pacer.could_only_send_again(goal) and choices.can_only_wait(@tracker)
-    if not is_idle or @pacer.keep_waiting(@tracker) { return advice }
+    is_idle = advice is :listen
+      and @pacer.session.covered >= goal > 0
+      and @pacer.has_sent
+      and choices.can_only_wait(@tracker)
+    if not is_idle { return advice }
+    @pacer.idling.count_step(@tracker)
+    if not @pacer.idling.is_used_up() { return advice }
   }
 
-  // A restart mustn't hide a missing response, or drop a stray one unheard. A model may always owe
-  // a response, so there's a limit.
-  has_heard_enough = @tracker.history.last() == :silence
-    or (@pacer.has_lingered and not choices.awaits_response(@tracker))
-    or @pacer.listens >= @model.states.size
-  if has_heard_enough { return :stop }
+  // A restart mustn't hide a missing response, or drop a stray one unheard.
+  if @pacer.listens.are_enough(@tracker) { return :stop }
 
   // A hurried run can't listen where that may use up its time, so it goes on testing meanwhile.
   if is_hurried and choices.allowed_responses(@tracker).has(:silence) {
@@ -169,7 +172,9 @@ fn Tester.should_look(edit self) -> Bool {
   claim identical(@tracker, old @tracker)
 
   if not choices.may_speak(@tracker) { return true }
-  not choices.awaits_response(@tracker) and @pacer.keep_waiting(@tracker)
+  if choices.awaits_response(@tracker) { return false }
+  @pacer.idling.count_step(@tracker)
+  not @pacer.idling.is_used_up()
 }
 
 fn Tester.restart<State, Input, Output, C: Restartable<Input, Output>>(
@@ -177,7 +182,7 @@ fn Tester.restart<State, Input, Output, C: Restartable<Input, Output>>(
   edit component: C,
   deadline: Deadline,
 ) fails OutOfTime | C.RestartFailure {
-  proved require @may_restart()
+  proved require may_restart(@tracker)
   claim if fails {
     identical(self, old self)
   } else {
@@ -190,19 +195,5 @@ fn Tester.restart<State, Input, Output, C: Restartable<Input, Output>>(
   component.restart()
   @guide.abandon_route(@tracker)
   @record_restart()
-  @pacer.begin_session(@tracker, edit @guide)
-}
-
-// A restart wouldn't come straight after an input, or while a response may be about to come.
-spec fn Tester.may_restart(self) -> Bool {
-  ends_with_responses(@tracker.history, 1)
-    and (not choices.is_in_debt(@tracker)
-      or @tracker.history.last() == :silence
-      or ends_with_responses(@tracker.history, @model.states.size))
-}
-
-// The last so many events are outputs and silences, with no input or restart among them.
-spec fn ends_with_responses(history: [Label], count: Int) -> Bool {
-  count <= history.size
-    and every at in history.size - count..history.size { history[at] is :output(_) | :silence }
+  @pacer.session.begin_next(@tracker, edit @guide)
 }

@@ -129,7 +129,7 @@ fn Tester.listen<State, Input, Output, C: Component<Input, Output>>(
   deadline: Deadline,
 ) fails Violation<State, Input, Output> | OutOfTime | C.Failure {
   claim if succeeds { @tracker.history.last() is some(:output(_) | :silence) }
-  claim @pacer.listens == old @pacer.listens
+  claim @pacer.listens.count == old @pacer.listens.count
   claim @tracker.history.size == (old @tracker).history.size + Int(succeeds)
   claim (old @tracker).history.is_prefix_of(@tracker.history)
   claim if fails OutOfTime(_) { deadline.end is not none }
