@@ -16,7 +16,7 @@ import ./src/listens { ends_with_responses, may_restart }
 import ./src/machine { Edge, Label, Machine, owes_response, taking_has_a_first_step }
 import ./src/misses
 import ./src/moments { is_held_back }
-import ./src/pacer { Pacer }
+import ./src/pacer { Pacer, Run }
 import ./src/planner
 import ./src/route
 import ./src/shortener { Shortener }

@@ -44,7 +44,7 @@ pub fn Guide.new(machine: Machine, seed: Int, interrupts: Bool) -> Guide {
   }
 }
 
-// If it's hurried, there's no time to hear a silence.
+// A run is hurried once it has less than the patience left, and so no time to hear a silence.
 pub fn Guide.advise(edit self, tracker: Tracker, is_hurried: Bool = false) -> Advice {
   claim if result is :send(input) { choices.is_free_to_send(tracker, @interrupts, input) }
   claim if result is :stop {
@@ -56,6 +56,16 @@ pub fn Guide.advise(edit self, tracker: Tracker, is_hurried: Bool = false) -> Ad
       }
   }
 
+  advice = @steer(tracker, is_hurried)
+  if is_hurried and advice is :listen and @input_instead(tracker) is some(input) {
+    :send(input)
+  } else {
+    advice
+  }
+}
+
+// The next step of a route, or else a random one.
+fn Guide.steer(edit self, tracker: Tracker, is_hurried: Bool) -> Advice {
   if not @interrupts and choices.awaits_response(tracker) { return :listen }
 
   inputs = choices.permitted_inputs(tracker)
@@ -127,7 +137,7 @@ fn Guide.step_along(
 
 // An input to send in place of a listen, unless a response is sure to come. When there's no time to
 // hear a silence, a listen that gets no response shows nothing, and uses up the time.
-pub fn Guide.input_instead(edit self, tracker: Tracker) -> Size? {
+fn Guide.input_instead(edit self, tracker: Tracker) -> Size? {
   claim if result is some(input) { choices.is_free_to_send(tracker, @interrupts, input) }
 
   if tracker.candidates.all((state, _) => tracker.machine.owes(state)) { return none }

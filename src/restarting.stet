@@ -1,4 +1,4 @@
-// Lets a Tester restart a component as it drives it.
+// Lets a Tester restart a component as it drives it. When to do that is decided in pacer.stet.
 
 part of livespec
 
@@ -70,33 +70,25 @@ fn Tester.run_sessions<State, Input, Output, C: Restartable<Input, Output>>(
   claim if fails OutOfTime(_) { deadline.end is not none }
   claim if fails Violation(violation) { @has_just_met(violation) }
 
-  is_start_dead = choices.is_dead_end(Tracker.new(@tracker.machine))
-  goal = if is_start_dead { 0 } else { @pacer.session.count_reachable(@tracker.machine) }
+  // If nothing can happen after a restart either, this is just a run.
+  if choices.is_dead_end(Tracker.new(@tracker.machine)) {
+    return @take_steps(edit component, steps, patience, deadline)
+  }
+
+  reachable = @pacer.session.count_reachable(@tracker.machine)
 
   // After its steps it collects what's owed, as `run` does, and those listens count too.
   for step in 0..2 * steps {
     invariant @tracker.history.size == start + step
 
     if step >= steps and not choices.awaits_response(@tracker) { break }
-
-    // The last step listens. But if it's the only one, a restart has no other.
-    is_hurried = deadline.is_within(patience)
-    advice = if step < steps - 1 {
-      @choose(goal, is_hurried)
-    } else if step == 0 and goal > 0 and @choose(goal, is_hurried) is :stop {
-      Advice.stop
-    } else {
-      Advice.listen
-    }
-
-    match advice {
+    run = Run { step, steps, reachable, is_hurried: deadline.is_within(patience) }
+    match @pacer.choose(@tracker, edit @guide, run) {
       :send(input) => @offer(edit component, input, deadline)
       :listen => @listen_and_count(edit component, patience, deadline)
-      :stop => {
-        if is_start_dead { break }
-        if not (is_hurried and @should_look() and @hear_waiting(edit component, deadline)) {
-          @restart(edit component, deadline)
-        }
+      :restart => @restart(edit component, deadline)
+      :look_or_restart => if not @hear_waiting(edit component, deadline) {
+        @restart(edit component, deadline)
       }
     }
   }
@@ -116,65 +108,6 @@ fn Tester.listen_and_count<State, Input, Output, C: Component<Input, Output>>(
   was_awaited = choices.awaits_response(@tracker)
   @listen(edit component, patience, deadline)
   @pacer.listens.add(was_awaited)
-}
-
-// The guide's advice, unless the session is due to end. :stop calls for a restart.
-fn Tester.choose(edit self, goal: Size, is_hurried: Bool) -> Advice {
-  claim identical(@tracker, old @tracker)
-  claim if result is :send(input) { choices.is_free_to_send(@tracker, @guide.interrupts, input) }
-  claim if result is :stop {
-    may_restart(@tracker) and (goal > 0 or @tracker.history.last() == :silence)
-  }
-
-  @pacer.session.count_step()
-  is_due = @pacer.session.needs_review(@guide, goal)
-    and @pacer.session.review(@tracker, @guide, goal, is_hurried) is :stalled
-
-  // Listening for a stray or optional output would use up a hurried run's time. It only risks that
-  // for one that it has just listened for and heard, since those may be all that there is to test.
-  if is_hurried
-      and goal > 0
-      and not choices.awaits_response(@tracker)
-      and @tracker.history.last() is some(:output(output)) {
-    is_streaming =
-      @pacer.listens.has_lingered and choices.allowed_responses(@tracker).has(:output(output))
-    if is_due or (choices.permitted_inputs(@tracker).is_empty() and not is_streaming) {
-      return :stop
-    }
-  }
-
-  if not is_due {
-    advice = @advise(is_hurried)
-    @guide.note_finished(@tracker)
-    is_idle = advice is :listen
-      and @pacer.session.covered >= goal > 0
-      and @pacer.has_sent
-      and choices.can_only_wait(@tracker)
-    if not is_idle { return advice }
-    @pacer.idling.count_step(@tracker)
-    if not @pacer.idling.is_used_up() { return advice }
-  }
-
-  // A restart mustn't hide a missing response, or drop a stray one unheard.
-  if @pacer.listens.are_enough(@tracker) { return :stop }
-
-  // A hurried run can't listen where that may use up its time, so it goes on testing meanwhile.
-  if is_hurried and choices.allowed_responses(@tracker).has(:silence) {
-    @advise(is_hurried)
-  } else {
-    :listen
-  }
-}
-
-// A hurried run hasn't listened for a stray or optional output before its restart, but one may be
-// waiting. An optional one may always be, so there's a limit.
-fn Tester.should_look(edit self) -> Bool {
-  claim identical(@tracker, old @tracker)
-
-  if not choices.may_speak(@tracker) { return true }
-  if choices.awaits_response(@tracker) { return false }
-  @pacer.idling.count_step(@tracker)
-  not @pacer.idling.is_used_up()
 }
 
 fn Tester.restart<State, Input, Output, C: Restartable<Input, Output>>(

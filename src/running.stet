@@ -71,7 +71,7 @@ fn Tester.take_steps<State, Input, Output, C: Component<Input, Output>>(
 
     // The last step listens, so that the last input's first response is checked too.
     is_hurried = deadline.is_within(patience)
-    match if step == steps - 1 { Advice.listen } else { @advise(is_hurried) } {
+    match if step == steps - 1 { Advice.listen } else { @guide.advise(@tracker, is_hurried) } {
       :send(input) => @offer(edit component, input, deadline)
       :listen => @listen(edit component, patience, deadline)
       :stop => break
@@ -79,20 +79,6 @@ fn Tester.take_steps<State, Input, Output, C: Component<Input, Output>>(
   }
 
   @collect(edit component, steps, patience, deadline)
-}
-
-// The guide's advice. A run is hurried once it has less than the patience left.
-fn Tester.advise(edit self, is_hurried: Bool) -> Advice {
-  claim identical(@tracker, old @tracker)
-  claim if result is :send(input) { choices.is_free_to_send(@tracker, @guide.interrupts, input) }
-  claim if result is :stop { @tracker.history.last() == :silence }
-
-  advice = @guide.advise(@tracker, is_hurried)
-  if is_hurried and advice is :listen and @guide.input_instead(@tracker) is some(input) {
-    :send(input)
-  } else {
-    advice
-  }
 }
 
 // Listens while a response is awaited, at most this many times.
