@@ -8,20 +8,17 @@ pub module
 part src/model, src/reports, src/running, src/restarting, src/trying
 
 import ./src/choices { Advice }
+import ./src/counts
 import ./src/deadline { Deadline, OutOfTime }
 import ./src/explanations { Path, explains, is_possible, takes_edge }
 import ./src/guide { Guide }
 import ./src/holds { Hold, Holds, the_past_stays }
 import ./src/listens { ends_with_responses, may_restart }
 import ./src/machine { Edge, Label, Machine, owes_response, taking_has_a_first_step }
-import ./src/misses
 import ./src/moments { is_held_back }
 import ./src/pacer { Pacer, Run }
-import ./src/planner
-import ./src/route
 import ./src/shortener { Shortener }
 import ./src/tracker { Tracker, candidates_are_the_possible_states }
-import ./src/waits
 
 // What to do next. After :stop, nothing more can happen until the component is restarted.
 pub type Step<Input> = send(Input) | listen | stop
@@ -43,6 +40,7 @@ pub type Tester<State: Key + Copy + Owned, Input: Key + Copy + Owned, Output: Ke
     @tracker.history,
     @tracker.history.size + 1,
   )
+  claim @guide.edge_count == @tracker.machine.edges.size
   claim ends_with_responses(@tracker.history, @pacer.listens.count)
   claim every method {
     identical(@model, old @model) and @guide.interrupts == old @guide.interrupts
@@ -239,16 +237,7 @@ pub fn Tester.record_silence(edit self) fails Violation<State, Input, Output> {
 // Records that the component was put back in its starting state. What's been covered stays covered.
 pub fn Tester.record_restart(edit self) {
   claim @tracker.history == old @tracker.history + [:restart] and @history().is_empty()
-  claim never panics except [
-    Guide.follow,
-    planner.is_target,
-    route.Route.follow,
-    route.Route.go_to,
-    waits.Waits.note_success,
-    Guide.give_up,
-    misses.Misses.add,
-    misses.Misses.count,
-  ]
+  claim never panics except [counts.increment]
   claim terminates
 
   spec state = @tracker.candidates.keys()[0]
@@ -406,16 +395,7 @@ fn Tester.held_back(self) -> List<HeldBack<State, Input, Output>> {
 
 fn Tester.record_permitted_input(edit self, number: Size) {
   proved require number < @model.inputs.size and choices.is_permitted(@tracker, number)
-  claim never panics except [
-    Guide.follow,
-    planner.is_target,
-    route.Route.follow,
-    route.Route.go_to,
-    waits.Waits.note_success,
-    Guide.give_up,
-    misses.Misses.add,
-    misses.Misses.count,
-  ]
+  claim never panics except [counts.increment]
 
   proof choices.permitted_input_has_an_edge(@tracker, number)
   if not @record(:input(number)) { panic("a possible state takes a permitted input") }

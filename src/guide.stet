@@ -6,6 +6,7 @@
 
 import random
 import ./choices { Advice }
+import ./counts
 import ./explanations { is_possible }
 import ./machine { Label, Machine }
 import ./misses { Misses }
@@ -17,6 +18,8 @@ import ./waits { Waits }
 pub type Guide {
   // Whether an input may be sent while a response may be owed.
   pub readonly interrupts: Bool,
+  // How many edges its machine has.
+  pub readonly edge_count: Size,
   rng: random.Rng,
   planner: Planner,
   misses: Misses,
@@ -28,15 +31,19 @@ pub type Guide {
   // No target can be reached, which only a restart can change.
   pub readonly is_exhausted: Bool = false,
 }
+  claim @misses.edge_count() == @edge_count and @waits.edge_count() == @edge_count
   // A route that has nothing more to see is given up at once.
-  claim if @route is some(route) { route.has_more_to_see() }
-  claim every method { @interrupts == old @interrupts }
+  claim if @route is some(route) { route.fits(@edge_count) and route.has_more_to_see() }
+  claim every method {
+    @interrupts == old @interrupts and @edge_count == old @edge_count
+  }
 
 pub fn Guide.new(machine: Machine, seed: Int, interrupts: Bool) -> Guide {
-  claim result.interrupts == interrupts
+  claim result.interrupts == interrupts and result.edge_count == machine.edges.size
 
   Guide {
     interrupts,
+    edge_count: machine.edges.size,
     rng: random.new(seed),
     planner: Planner.new(machine),
     misses: Misses.new(machine.edges.size),
@@ -46,6 +53,7 @@ pub fn Guide.new(machine: Machine, seed: Int, interrupts: Bool) -> Guide {
 
 // A run is hurried once it has less than the patience left, and so no time to hear a silence.
 pub fn Guide.advise(edit self, tracker: Tracker, is_hurried: Bool = false) -> Advice {
+  require tracker.machine.edges.size == @edge_count
   claim if result is :send(input) { choices.is_free_to_send(tracker, @interrupts, input) }
   claim if result is :stop {
     tracker.history.last() == :silence
@@ -66,6 +74,8 @@ pub fn Guide.advise(edit self, tracker: Tracker, is_hurried: Bool = false) -> Ad
 
 // The next step of a route, or else a random one.
 fn Guide.steer(edit self, tracker: Tracker, is_hurried: Bool) -> Advice {
+  proved require tracker.machine.edges.size == @edge_count
+
   if not @interrupts and choices.awaits_response(tracker) { return :listen }
 
   inputs = choices.permitted_inputs(tracker)
@@ -94,6 +104,8 @@ fn Guide.pursue(
   may_speak: Bool,
   is_hurried: Bool,
 ) -> Advice? {
+  proved require tracker.machine.edges.size == @edge_count
+  proved require if candidate is some(route) { route.fits(@edge_count) }
   claim result is none or result == :listen or (result is some(:send(input)) and inputs.has(input))
 
   var route = try candidate
@@ -146,6 +158,9 @@ fn Guide.input_instead(edit self, tracker: Tracker) -> Size? {
 
 // Takes note of an event that the tracker has just recorded, whether or not it was advised.
 pub fn Guide.follow(edit self, tracker: Tracker, label: Label) {
+  proved require tracker.machine.edges.size == @edge_count
+  claim never panics except [counts.increment]
+
   @waits.earn_credit()
   if label is :restart {
     @route = none
@@ -182,6 +197,8 @@ pub fn Guide.route_steps(self) -> Size {
 
 // Counts any route as missed, or the session after a restart would begin with the same one.
 pub fn Guide.abandon_route(edit self, tracker: Tracker) {
+  proved require tracker.machine.edges.size == @edge_count
+
   if @route.take() is some(route) { @give_up(route, tracker.machine, tracker.usage()) }
 }
 
@@ -202,6 +219,8 @@ fn is_settled(tracker: Tracker) -> Bool {
 // The more often a target has been missed, the longer the detour. It may take several particular
 // steps to tell two explanations apart, or to get the component to choose differently.
 fn Guide.give_up(edit self, route: Route, machine: Machine, usage: Usage) {
+  proved require machine.edges.size == @edge_count and route.fits(@edge_count)
+
   @misses.add(route, machine, usage)
   @detour = @rng.below(@misses.count(route.target))
   @last_detour = @detour

@@ -4,6 +4,7 @@
 // so that other routes do.
 
 import random
+import ./counts
 import ./machine { Edge, Machine }
 import ./route { Route }
 import ./tracker { Usage }
@@ -33,12 +34,17 @@ pub fn Misses.new(edge_count: Size) -> Misses {
   Misses { setbacks: List.filled(edge_count, Setbacks {}) }
 }
 
+pub spec fn Misses.edge_count(self) -> Int { @setbacks.size }
+
 // How often this target has been missed.
 pub fn Misses.count(self, target: Size) -> Size { @setbacks[target].as_target }
 
 // Blames a route's start, the edge that it was waiting to see, and those on the way there that the
 // component may have passed over unseen.
 pub fn Misses.add(edit self, route: Route, machine: Machine, usage: Usage) {
+  proved require route.fits(machine.edges.size) and @edge_count() == machine.edges.size
+  claim never panics except [counts.increment]
+
   @by_guess.increment((route.target, :start(machine.edges[route.edges[0]].from)))
   for at, id in route.edges.first_items(route.next + 1) {
     is_unmet = at == route.next
@@ -46,11 +52,14 @@ pub fn Misses.add(edit self, route: Route, machine: Machine, usage: Usage) {
 
     // The first miss warns the other targets too, unless there's reason to trust the edge.
     is_first = not @by_guess.has((route.target, :edge(id)))
-    if is_first and (is_unmet or not usage.always.has(id)) { @setbacks[id].on_the_way += 1 }
+    if is_first and (is_unmet or not usage.always.has(id)) {
+      counts.increment(edit @setbacks[id].on_the_way)
+    }
+
     @by_guess.increment((route.target, :edge(id)))
   }
 
-  @setbacks[route.target].as_target += 1
+  counts.increment(edit @setbacks[route.target].as_target)
 }
 
 // What an edge costs on the way to any target.

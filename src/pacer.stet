@@ -47,7 +47,6 @@ pub fn Pacer.choose(edit self, tracker: Tracker, edit guide: Guide, run: Run) ->
   proved require ends_with_responses(tracker.history, @listens.count)
   claim if result is :send(input) { choices.is_free_to_send(tracker, guide.interrupts, input) }
   claim if result is :restart | :look_or_restart { may_restart(tracker) }
-  claim guide.interrupts == old guide.interrupts and @listens == old @listens
 
   // The last step listens, and so do those after it.
   if run.step > 0 and run.step >= run.steps - 1 { return :listen }

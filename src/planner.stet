@@ -23,6 +23,8 @@ pub fn Planner.new(machine: Machine) -> Planner {
 
 // A silence isn't a transition, but listening once in each quiet state catches stray outputs.
 pub fn is_target(machine: Machine, usage: Usage, id: Size) -> Bool {
+  proved require id < machine.edges.size
+
   match machine.edges[id].label {
     :input(_) | :output(_) | :hidden => not usage.always.has(id)
     :silence => not usage.sometimes.has(id)
@@ -62,6 +64,8 @@ pub fn Planner.reroute(
     most_edges: left,
   ) else return
   if rng.choice(telltales(tracker.machine, route.target)) is some(id) { edges.push(id) }
+
+  // allow(slow-guard): the check reads each edge once, as the copy does anyway.
   if edges.size <= left { route.divert(tracker.machine, edges) }
 }
 

@@ -4,6 +4,7 @@
 // a stall, and does no harm if it leaves the target no farther away.
 
 import ./choices { Advice }
+import ./counts
 import ./machine { Label, Machine }
 import ./tracker { Tracker }
 import ./waits { Waits }
@@ -27,7 +28,15 @@ pub type Route {
 // has led off it.
 pub type Standing = on_course | strayed | ended
 
+// It has an edge at least, and names none that a machine with so many doesn't have.
+pub spec fn Route.fits(self, edge_count: Int) -> Bool {
+  @edges.size > 0 and @target < edge_count and every id in @edges { id < edge_count }
+}
+
 pub fn Route.new(machine: Machine, take edges: List<Size>, target: Size) -> Route {
+  require edges.has(target) and edges.all(id => id < machine.edges.size)
+  claim result.fits(machine.edges.size)
+
   var route = Route { edges, target }
   route.go_to(machine, 0)
   route
@@ -61,7 +70,9 @@ pub fn Route.next_step(self, machine: Machine, inputs: Set<Size>, may_speak: Boo
 
 // Takes note of an event that the tracker has just recorded.
 pub fn Route.follow(edit self, tracker: Tracker, label: Label, edit waits: Waits) -> Standing {
-  proved require @has_more_to_see()
+  proved require @has_more_to_see() and @fits(tracker.machine.edges.size)
+  proved require waits.edge_count() == tracker.machine.edges.size
+  claim never panics except [counts.increment]
 
   edge = tracker.machine.edges[@next_edge()]
   if edge.label == label and not @has_strayed {
@@ -69,7 +80,7 @@ pub fn Route.follow(edit self, tracker: Tracker, label: Label, edit waits: Waits
     return if @has_more_to_see() { :on_course } else { :ended }
   }
 
-  @unplanned += 1
+  counts.increment(edit @unplanned)
 
   // Something else came first, but the input can still be sent.
   if edge.label is :input(_) and tracker.candidates.has(edge.from) { return :on_course }
@@ -91,6 +102,9 @@ pub fn Route.rejoin(edit self, tracker: Tracker, edit waits: Waits) {
 
 // Goes on by these edges in place of those that are left. If they're fewer, it has got nearer.
 pub fn Route.divert(edit self, machine: Machine, rest: [Size]) {
+  require rest.size > 0 and rest.all(id => id < machine.edges.size)
+  claim if (old self).fits(machine.edges.size) { @fits(machine.edges.size) }
+
   is_nearer = rest.size < @edges_left()
   self = Route { ..self, edges: @edges[..@done] + rest, next: @done, has_strayed: false }
   @go_to(machine, @done)
@@ -98,7 +112,7 @@ pub fn Route.divert(edit self, machine: Machine, rest: [Size]) {
 }
 
 // Moves on to where the component has got, and remembers how long that took.
-fn Route.arrive(edit self, machine: Machine, done: Size, edit waits: Waits) {
+inline fn Route.arrive(edit self, machine: Machine, done: Size, edit waits: Waits) {
   waits.note_success(@next_edge(), @stalls())
   @go_to(machine, done)
   @clear_stalls()

@@ -4,6 +4,8 @@
 // Those are paid for from a credit that each event adds to, so outputs that never come only get a
 // share of the steps.
 
+import ./counts
+
 // What a listen takes from the credit, which earns 1 for each event. It's more if no response is
 // awaited, since a silence takes all of the patience.
 const listen_price = 2
@@ -19,7 +21,9 @@ pub fn Waits.new(edge_count: Size) -> Waits {
   Waits { allowances: List.filled(edge_count, Allowance {}) }
 }
 
-pub fn Waits.earn_credit(edit self) { @credit += 1 }
+pub spec fn Waits.edge_count(self) -> Int { @allowances.size }
+
+pub fn Waits.earn_credit(edit self) { counts.increment(edit @credit) }
 
 // A route that has stalled so many times at this edge may listen again.
 pub fn Waits.allows(self, id: Size, stalls: Size, is_awaited: Bool) -> Bool {
