@@ -124,7 +124,10 @@ pub fn may_speak(tracker: Tracker) -> Bool {
     edge.label is :output(_) and is_possible(tracker.machine.edges, tracker.history, edge.from)
   }
 
-  allowed_responses(tracker).any(label => label is :output(_))
+  machine = tracker.machine
+  tracker.candidates.any(
+    (state, _) => machine.outgoing[state].any(id => machine.edges[id].label is :output(_))
+  )
 }
 
 // There's nothing to do but listen for an output that needn't come.

@@ -68,7 +68,8 @@ pub fn Misses.edge_cost(self, id: Size) -> Int { step_cost * (1 + @setbacks[id].
 // What it adds to aim for this target. The square lets a distant target overtake a hopeless one
 // nearby after a few tries.
 pub fn Misses.surcharge(self, target: Size, edit rng: random.Rng) -> Int {
-  step_cost * @count(target) * @count(target) + rng.below(step_cost)
+  count = @count(target)
+  step_cost * count * count + rng.below(step_cost)
 }
 
 // What a guess adds to the cost of trying a target again. It grows slowly for an edge that the

@@ -77,8 +77,9 @@ pub fn Planner.note_finished(edit self, tracker: Tracker) {
 }
 
 // Searches from all the possible states for an extra node, to which every target leads, or just the
-// one that's being tried again. It doesn't extend a path that has most_edges.
-fn Planner.cheapest_path(
+// one that's being tried again. It doesn't extend a path that has most_edges. It's inline, so that
+// the usual search doesn't pay for the tests of a retry.
+inline fn Planner.cheapest_path(
   edit self,
   tracker: Tracker,
   usage: Usage,

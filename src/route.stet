@@ -111,7 +111,8 @@ pub fn Route.divert(edit self, machine: Machine, rest: [Size]) {
   if is_nearer { @clear_stalls() }
 }
 
-// Moves on to where the component has got, and remembers how long that took.
+// Moves on to where the component has got, and remembers how long that took. It's inline, so that
+// the proof of `follow` sees the indexes that it uses.
 inline fn Route.arrive(edit self, machine: Machine, done: Size, edit waits: Waits) {
   waits.note_success(@next_edge(), @stalls())
   @go_to(machine, done)
