@@ -30,10 +30,11 @@ README.md explains the words that are used here. A *hurried* run is one with les
 - What's held back goes by the states that were possible at each moment, even if later events rule one out. It's kept across restarts, and doesn't depend on whether `next_step` was called.
 - A transition whose first state was never possible is just untested, even if only a held-back one leads there.
 - States, inputs and outputs are listed in the order that the model met them, and silence comes last.
+- Where one of my values would print a line feed, a carriage return or a tab, a report shows `\n`, `\r` or `\t`. The values that it holds are as I gave them.
 - A report doesn't escape a backslash, so a real `\n` of two characters prints like a line feed. A record or a variant is first printed in Stet's own way, which shows a carriage return in its text as `\x0d` and a tab as `\x09`.
 
 ### Steering and runs
-- After an unplanned response, the tester only judges whether its target is farther away once an input is permitted or no output is allowed.
+- After an unplanned response, the tester only judges whether its target is farther away once an input is permitted or no output is allowed, so a reply may have any number of lines.
 - The waits for an output that run out are held to a sixteenth of the events while no response is awaited.
 - The tester aims to listen once in each state that may be silent, to catch stray outputs, and again if that silence turns out to have been in another state. Silences aren't in the summary.
 - The last step of either kind of run listens, unless time is up. A restarting run of just one step restarts instead, if that's due.
@@ -46,6 +47,7 @@ README.md explains the words that are used here. A *hurried* run is one with les
 - How long its sessions are carries over from one restarting run to the next, so many short runs still get long sessions.
 
 ### Tries
+- A try is recorded and judged as usual, and ends once its history is longer than the shortest failure's. A violation that isn't a repeat only ends that try, and the component's own failure ends them all.
 - A try never adds an input or changes their order, even where sending one again would get it back on track. At an input that a run would withhold, it listens while a response is awaited, and only then leaves the input out if it's still not permitted.
 - A try plays a silence by listening until there is one, and does the same after its last input. It only listens for an output of the history if the model allows one then, and it hasn't already found one waiting before its turn.
 - The tries after the first play parts of the shortest failure so far. Once the component has answered the same events in two ways, a miss proves nothing, so the parts are picked at random.
