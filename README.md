@@ -46,7 +46,7 @@ If the kettle never answered, `run` would fail with a `Violation`. That holds wh
 The next sections explain models, runs, restarts and time limits. After them come [what's proved](#whats-proved), [what's only tested](#whats-only-tested) and all the [limits](#limits). NOTES.md has the finer rules.
 
 ## Describing a model
-States, inputs and outputs can be of any types that can be a Map's keys.
+States, inputs and outputs can be of any types that can be a Map's keys. A state is *possible* if the component could be in it, given all that the tester has seen.
 
 | Call | What it says |
 |-|-|
